@@ -1,0 +1,91 @@
+// The files that have a header, in the order of the history, and whether each can be relied on.
+import ./header { Header, Place }
+
+// Why a file can't be relied on.
+pub type Flaw =
+  | unsettled
+  | wrong_size(found: Int)
+  // Another segment has the same place and a different header, and only one can be right.
+  | contradicted
+
+pub data File { name: Text, header: Header, flaw: Flaw? = none }
+
+pub fn File.place(self) -> Place { @header.place }
+pub fn File.is_backup(self) -> Bool { @header.kind is :backup }
+pub fn File.is_segment(self) -> Bool { @header.kind is :segment }
+pub fn File.is_sound(self) -> Bool { @flaw is none }
+pub fn File.is_sound_segment(self) -> Bool { @is_sound() and @is_segment() }
+
+pub type Archive { pub readonly files: List<File> }
+  // So every file comes after those that a restore applies before it.
+  claim every later in 0..@files.size {
+    every earlier in 0..later { is_in_order(@files[earlier], @files[later]) }
+  }
+  // No two segments that are relied on contradict each other.
+  claim every a in @files {
+    every b in @files { not contradicts(a, b) }
+  }
+
+pub spec fn is_in_order(a: File, b: File) -> Bool {
+  if a.place() == b.place() { a.is_backup() or b.is_segment() } else { a.place() < b.place() }
+}
+
+spec fn contradicts(a: File, b: File) -> Bool {
+  a.is_sound_segment() and b.is_sound_segment() and a.place() == b.place() and a.header != b.header
+}
+
+pub fn Archive.of(found: [File]) -> Archive {
+  claim every file in result.files {
+    if file.is_sound() { found.has(file) }
+  }
+
+  disputed = disputed_places(found)
+  var files = found.map(file => {
+    is_disputed = file.is_sound_segment() and disputed.has(file.place())
+    if is_disputed { File { ..file, flaw: :contradicted } } else { file }
+  })
+
+  files.sort_by(file => (file.place(), file.is_segment(), file.name[..]))
+  Archive { files }
+}
+
+fn disputed_places(files: [File]) -> Set<Place> {
+  claim every a in files {
+    every b in files {
+      if contradicts(a, b) { result.has(a.place()) }
+    }
+  }
+
+  var first_headers = Map<Place, Header>(), disputed = Set<Place>()
+  for at, file in files {
+    invariant every seen in files[..at] {
+      if seen.is_sound_segment() {
+        disputed.has(seen.place()) or first_headers.get(seen.place()) == seen.header
+      }
+    }
+
+    if not file.is_sound_segment() { continue }
+    if first_headers.get_or_insert(file.place(), file.header) != file.header {
+      disputed.add(file.place())
+    }
+  }
+
+  disputed
+}
+
+// Returns the range of indexes of the files at a place. If there are none, it's empty, and lies
+// where they would go.
+pub fn Archive.range_at(self, place: Place) -> (Size, Size) {
+  claim result.0 <= result.1 <= @files.size
+  claim every i, file in @files { (file.place() == place) == (result.0 <= i < result.1) }
+
+  (
+    @files.partition_point(file => file.place() < place),
+    @files.partition_point(file => file.place() <= place),
+  )
+}
+
+pub fn Archive.files_at(self, place: Place) -> [File] {
+  (start, end) = @range_at(place)
+  @files[start..end]
+}

@@ -1,0 +1,43 @@
+// Files for tests. Times are in minutes, and segment N runs from 10 N to 10 N + 10.
+import ./archive { Archive, File }
+import ./header { Header, Number, Place }
+
+pub fn minute(count: Int) -> Moment { Moment.from_seconds(count * 60) }
+
+pub fn place(branch: Number, number: Number) -> Place { Place { branch, number } }
+
+// Its name is like s1-5.
+pub fn segment(branch: Number, number: Number, parent: Place? = none) -> File {
+  File {
+    name: "s{branch}-{number}",
+    header: Header {
+      kind: :segment,
+      place: place(branch, number),
+      parent,
+      from: minute(number * 10),
+      to: minute(number * 10 + 10),
+      body_size: 4,
+    },
+  }
+}
+
+pub fn segments(branch: Number, numbers: [Number], parent: Place? = none) -> List<File> {
+  numbers.map(number => segment(branch, number, parent))
+}
+
+// A backup from the middle of a segment. Its name is like b1-5.
+pub fn backup(branch: Number, number: Number, parent: Place? = none) -> File {
+  at = minute(number * 10 + 5)
+  File {
+    name: "b{branch}-{number}",
+    header: Header { ..segment(branch, number, parent).header, kind: :backup, from: at, to: at },
+  }
+}
+
+pub fn with_times(file: File, from: Int, to: Int) -> File {
+  File { ..file, header: Header { ..file.header, from: minute(from), to: minute(to) } }
+}
+
+pub fn names_of(files: Archive, indexes: [Size]) -> Text {
+  indexes.map(index => files.files[index].name).join(" ")
+}
