@@ -35,6 +35,13 @@ pub data Header {
     if kind is :backup { from == to },
     if parent is some(fork) { fork.branch < place.branch and fork.number < place.number }
 
+// Returns the place of the segment before this one, which is on the parent branch if this is the
+// first of its own.
+pub fn Header.previous_place(self) -> Place? {
+  number = try Number.of(@place.number - 1)
+  if @parent is some(fork) and fork.number == number { fork } else { Place { ..@place, number } }
+}
+
 pub type Problem =
   | no_header
   | unfinished_line

@@ -1,0 +1,70 @@
+// What it means for a moment to be recoverable. The claims are stated in these terms, and no code
+// that runs uses them.
+import ./archive { File }
+
+// Whether a restore that has just applied `first` can go on with `next`.
+pub spec fn can_follow(first: File, next: File) -> Bool {
+  a = first.header
+  b = next.header
+  if first.flaw is not none or next.flaw is not none or b.kind is :backup { return false }
+  if a.kind is :backup {
+    return a.place == b.place and a.parent == b.parent and b.from <= a.to <= b.to
+  }
+
+  stays_on_branch = a.place.branch == b.place.branch and a.parent == b.parent
+  a.place.number + 1 == b.place.number
+    and a.to == b.from
+    and (stays_on_branch or b.parent == a.place)
+}
+
+// Whether an unbroken chain of sound files runs from `first` to `last`, without any of `removed`.
+// All three are indexes into `files`.
+pub spec fn has_chain(files: [File], removed: [Size], first: Int, last: Int) -> Bool {
+  decreases if 0 <= last < files.size { max_chain_size(files[last]) } else { 0 }
+
+  if not 0 <= last < files.size { return false }
+  if files[last].flaw is not none or any index in removed { index == last } { return false }
+  first == last or any before in 0..files.size {
+    can_follow(files[before], files[last]) and has_chain(files, removed, first, before)
+  }
+}
+
+spec fn max_chain_size(last: File) -> Int {
+  if last.header.kind is :backup { 1 } else { last.header.place.number + 2 }
+}
+
+// Whether the file at `last` holds `moment`, and a chain leads there from a backup that's no later.
+pub spec fn can_restore(files: [File], removed: [Size], last: Int, moment: Moment) -> Bool {
+  0 <= last < files.size
+    and files[last].header.from <= moment <= files[last].header.to
+    and any first in 0..files.size {
+      files[first].header.kind is :backup
+        and files[first].header.to <= moment
+        and has_chain(files, removed, first, last)
+    }
+}
+
+// Whatever the files are, no chain joins the two sides of a branch point, in either direction.
+// This holds for any two files of a chain, so it also covers the branch points further back.
+pub proof fn chains_keep_to_one_side(files: [File], removed: [Size], first: Size, last: Size) {
+  require first < files.size and last < files.size and has_chain(files, removed, first, last)
+
+  claim is_in_history(files[first], files[last])
+  decreases max_chain_size(files[last])
+
+  links = range_list(0, files.size).filter(i => can_follow(files[i], files[last]))
+  if links.first_where(i => has_chain(files, removed, first, i)) is some(before) {
+    prove 0 <= before < files.size
+    chains_keep_to_one_side(files, removed, first, before)
+  }
+}
+
+// Whether `first` is earlier on the same branch as `last`, or no later than where that began.
+pub spec fn is_in_history(first: File, last: File) -> Bool {
+  a = first.header.place
+  b = last.header.place
+  a.branch <= b.branch
+    and a.number <= b.number
+    and (a.branch == b.branch
+      or (last.header.parent is some(fork) and a.branch <= fork.branch and a.number <= fork.number))
+}
