@@ -89,3 +89,7 @@ pub fn Archive.files_at(self, place: Place) -> [File] {
   (start, end) = @range_at(place)
   @files[start..end]
 }
+
+pub fn Archive.has_sound_segment(self, place: Place) -> Bool {
+  @files_at(place).last_where(file => file.is_sound_segment()) is not none
+}

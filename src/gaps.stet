@@ -1,0 +1,91 @@
+// Looks across a break in a chain, to find what's missing and which files lie on the far side.
+import ./archive { Archive, File }
+import ./chains
+import ./header { Header, Number, Place }
+
+// Consecutive segments of one branch, including both ends.
+pub data Run { branch: Number, first: Number, last: Number } where first <= last
+
+pub fn Run.of(place: Place) -> Run {
+  Run { branch: place.branch, first: place.number, last: place.number }
+}
+
+pub Run is Shown {
+  fn text(self) -> Text {
+    if @first == @last { return "segment {@branch}/{@first}" }
+    "segments {@branch}/{@first} to {@branch}/{@last}"
+  }
+}
+
+// Returns the same segments in order, in as few runs as possible.
+pub fn join(runs: [Run]) -> List<Run> {
+  var joined = List<Run>()
+  for run in runs.sorted_by(run => (run.branch, run.first)) {
+    if edit joined.last() is some(last)
+        and last.branch == run.branch
+        and run.first - 1 <= last.last {
+      last.last = max(last.last, run.last)
+    } else {
+      joined.push(run)
+    }
+  }
+
+  joined
+}
+
+pub data Gap {
+  // The indexes of the files that a chain might use if the gap were filled.
+  far_side: List<Size>,
+  missing: List<Run>,
+}
+
+// Returns the gap between the file at `index` and the nearest earlier files in its history. Returns
+// none if it's joined to the segment before it, or if there are no such files.
+pub fn gap_before(stored: Archive, index: Size) -> Gap? {
+  file = stored.files[index]
+  if file.is_sound_segment() {
+    if chains.links_to(stored, index).any(link => stored.files[link].is_segment()) { return none }
+  } else if stored.has_sound_segment(file.place()) {
+    return none  // That segment has the gap, if there is one.
+  }
+
+  var wanted = try file.header.previous_place(), missing = List<Run>()
+  loop {
+    (_, end) = stored.range_at(wanted)
+    if end == 0 { return none }
+
+    nearest = stored.files[end - 1].place()
+    if nearest.branch == wanted.branch {
+      if not stored.has_sound_segment(nearest) { missing.push(Run.of(nearest)) }
+      if nearest != wanted {
+        missing.push(Run { ..Run.of(wanted), first: nearest.number + 1 })
+      }
+
+      return Gap { far_side: indexes(stored.range_at(nearest).0, end), missing }
+    }
+
+    // This branch has nothing earlier, so the search goes on from where it began.
+    witness = if wanted.branch == file.place().branch { index } else { end }
+    match origin(stored.files.get(witness)?.header, wanted) {
+      :first_branch => return none
+      :after(fork) => {
+        missing.push(Run { ..Run.of(wanted), first: fork.number + 1 })
+        wanted = fork
+      }
+      // It could have begun on any earlier branch.
+      :unknown => return Gap { far_side: indexes(0, end), missing: missing + [Run.of(wanted)] }
+    }
+  }
+}
+
+type Origin = first_branch | after(Place) | unknown
+
+// Returns where the branch of `place` began, if `witness` is on that branch and can say.
+fn origin(witness: Header?, place: Place) -> Origin {
+  header = witness else return :unknown
+  if header.place.branch != place.branch { return :unknown }
+  fork = header.parent else return :first_branch
+  if fork.number < place.number { :after(fork) } else { :unknown }
+}
+
+fn indexes(start: Size, end: Size) -> List<Size> { List.filled_by(end - start, i => start + i) }
