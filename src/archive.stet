@@ -77,7 +77,8 @@ fn disputed_places(files: [File]) -> Set<Place> {
 // where they would go.
 pub fn Archive.range_at(self, place: Place) -> (Size, Size) {
   claim result.0 <= result.1 <= @files.size
-  claim every i, file in @files { (file.place() == place) == (result.0 <= i < result.1) }
+  claim every i, file in @files { (file.place() < place) == (i < result.0) }
+  claim every i, file in @files { (file.place() <= place) == (i < result.1) }
 
   (
     @files.partition_point(file => file.place() < place),

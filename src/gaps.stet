@@ -34,7 +34,7 @@ pub fn join(runs: [Run]) -> List<Run> {
 }
 
 pub data Gap {
-  // The indexes of the files that a chain might use if the gap were filled.
+  // The indexes of the nearest files that a chain might use if the gap were filled.
   far_side: List<Size>,
   missing: List<Run>,
 }
@@ -42,6 +42,12 @@ pub data Gap {
 // Returns the gap between the file at `index` and the nearest earlier files in its history. Returns
 // none if it's joined to the segment before it, or if there are no such files.
 pub fn gap_before(stored: Archive, index: Size) -> Gap? {
+  require index < stored.files.size
+
+  claim if result is some(gap) {
+    every i in gap.far_side { i < index }
+  }
+
   file = stored.files[index]
   if file.is_sound_segment() {
     if chains.links_to(stored, index).any(link => stored.files[link].is_segment()) { return none }
@@ -51,6 +57,8 @@ pub fn gap_before(stored: Archive, index: Size) -> Gap? {
 
   var wanted = try file.header.previous_place(), missing = List<Run>()
   loop {
+    invariant wanted < file.place()
+
     (_, end) = stored.range_at(wanted)
     if end == 0 { return none }
 
@@ -88,4 +96,8 @@ fn origin(witness: Header?, place: Place) -> Origin {
   if fork.number < place.number { :after(fork) } else { :unknown }
 }
 
-fn indexes(start: Size, end: Size) -> List<Size> { List.filled_by(end - start, i => start + i) }
+fn indexes(start: Size, end: Size) -> List<Size> {
+  claim every i in result { start <= i < end }
+
+  List.filled_by(end - start, i => start + i)
+}

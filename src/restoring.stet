@@ -29,7 +29,7 @@ pub spec fn has_chain(files: [File], removed: [Size], first: Int, last: Int) -> 
   }
 }
 
-spec fn max_chain_size(last: File) -> Int {
+pub spec fn max_chain_size(last: File) -> Int {
   if last.header.kind is :backup { 1 } else { last.header.place.number + 2 }
 }
 

@@ -1,0 +1,194 @@
+// Decides which files are needed to restore the moments from a cutoff onward.
+import ./archive { Archive, File }
+import ./chains
+import ./gaps
+import ./restoring { can_follow, can_restore, has_chain }
+
+// For each file, returns whether a moment at or after `cutoff` depends on it, or would if the
+// missing segments turned up. Segments can land out of order, and a lost one may be found again.
+pub fn needed_files(stored: Archive, cutoff: Moment) -> List<Bool> {
+  claim is_enough(stored.files, result, cutoff)
+
+  var needed = stored.files.map(file => file.header.to >= cutoff)
+  for index in reverse 0..stored.files.size {
+    invariant needed.size == stored.files.size
+    invariant every i, file in stored.files {
+      if file.header.to >= cutoff { needed[i] }
+    }
+
+    invariant every i in index..stored.files.size {
+      if needed[i] { is_supported(stored.files, needed, i, cutoff) }
+    }
+
+    if needed[index] { mark(edit needed, supports(stored, index, cutoff)) }
+  }
+
+  needed
+}
+
+fn mark(edit needed: [Bool], indexes: [Size]) {
+  claim every i in 0..needed.size { needed[i] == ((old needed)[i] or indexes.has(i)) }
+
+  for index in indexes { needed[index] = true }
+}
+
+// Returns the earlier files that the one at `index` needs.
+fn supports(stored: Archive, index: Size, cutoff: Moment) -> List<Size> {
+  require index < stored.files.size
+
+  claim every i in result { i < index }
+  claim (any i in result { is_base(stored.files[i], stored.files[index], cutoff) })
+    or every i, file in stored.files {
+      if can_follow(file, stored.files[index]) { result.has(i) }
+    }
+
+  links = chains.links_to(stored, index)
+  if base_moment(stored, index, cutoff) is some(taken) {
+    // Copies of the backup stay too, since someone made them on purpose.
+    return links.filter(i => stored.files[i].is_backup() and stored.files[i].header.to == taken)
+  }
+
+  gap = gaps.gap_before(stored, index) else return links
+  (first_here, _) = stored.range_at(stored.files[index].place())
+  links + gap.far_side + List.filled_by(index - first_here, i => first_here + i)
+}
+
+// Returns the moment of the newest backup, no later than `cutoff`, that the segment at `index` can
+// be replayed on. If there is one, the segment needs nothing older.
+pub fn base_moment(stored: Archive, index: Size, cutoff: Moment) -> Moment? {
+  require index < stored.files.size
+
+  claim if result is some(taken) {
+    any file in stored.files {
+      is_base(file, stored.files[index], cutoff) and file.header.to == taken
+    }
+  }
+
+  links = chains.links_to(stored, index)
+  bases = links.filter(i => stored.files[i].is_backup() and stored.files[i].header.to <= cutoff)
+  stored.files[try bases.max_by(i => stored.files[i].header.to)].header.to
+}
+
+// Returns the indexes of the files that can be removed. `needed` comes from `needed_files`.
+pub fn unneeded_files(stored: Archive, needed: [Bool], cutoff: Moment) -> List<Size> {
+  proved require is_enough(stored.files, needed, cutoff)
+
+  claim keeps_period_whole(stored.files, result, cutoff)
+  claim every i in result {
+    i < stored.files.size and stored.files[i].is_sound() and stored.files[i].header.to < cutoff
+  }
+
+  var unneeded = List<Size>()
+  for index, file in stored.files {
+    if file.is_sound() and not needed[index] { unneeded.push(index) }
+  }
+
+  prove every last in 0..stored.files.size {
+    every moment: Moment {
+      if moment >= cutoff and can_restore(stored.files, [], last, moment) {
+        can_restore(stored.files, unneeded, last, moment)
+      }
+    }
+  } by {
+    moment_survives(stored.files, needed, unneeded, cutoff, last, moment)
+  }
+
+  unneeded
+}
+
+// Each moment from `cutoff` onward that can be restored still can be without the `removed` files.
+pub spec fn keeps_period_whole(files: [File], removed: [Size], cutoff: Moment) -> Bool {
+  every last in 0..files.size {
+    every moment: Moment {
+      if moment >= cutoff and can_restore(files, [], last, moment) {
+        can_restore(files, removed, last, moment)
+      }
+    }
+  }
+}
+
+// The needed files include all that hold part of the period, and each has what it needs.
+pub spec fn is_enough(files: [File], needed: [Bool], cutoff: Moment) -> Bool {
+  needed.size == files.size
+    and (every i, file in files {
+      if file.header.to >= cutoff { needed[i] }
+    })
+    and every i in 0..files.size {
+      if needed[i] { is_supported(files, needed, i, cutoff) }
+    }
+}
+
+spec fn is_supported(files: [File], needed: [Bool], index: Int, cutoff: Moment) -> Bool {
+  (any i, file in files { needed[i] and is_base(file, files[index], cutoff) })
+    or every i, file in files {
+      if can_follow(file, files[index]) { needed[i] }
+    }
+}
+
+spec fn is_base(file: File, segment: File, cutoff: Moment) -> Bool {
+  file.is_backup() and file.header.to <= cutoff and can_follow(file, segment)
+}
+
+proof fn moment_survives(
+  files: [File],
+  needed: [Bool],
+  removed: [Size],
+  cutoff: Moment,
+  last: Size,
+  moment: Moment,
+) {
+  require is_enough(files, needed, cutoff)
+  require every i in removed { i < files.size and not needed[i] }
+  require moment >= cutoff and can_restore(files, [], last, moment)
+  claim can_restore(files, removed, last, moment)
+
+  backups =
+    range_list(0, files.size).filter(i => files[i].is_backup() and files[i].header.to <= moment)
+  if backups.first_where(i => has_chain(files, [], i, last)) is some(first) {
+    chain_survives(files, needed, removed, cutoff, first, last, moment)
+  }
+}
+
+// Walking back along a chain, each file is needed until one has a backup from before the cutoff.
+proof fn chain_survives(
+  files: [File],
+  needed: [Bool],
+  removed: [Size],
+  cutoff: Moment,
+  first: Int,
+  last: Int,
+  moment: Moment,
+) {
+  require is_enough(files, needed, cutoff)
+  require every i in removed { i < files.size and not needed[i] }
+  require 0 <= first < files.size and 0 <= last < files.size and needed[last]
+  require files[first].is_backup() and files[first].header.to <= moment and cutoff <= moment
+  require has_chain(files, [], first, last)
+  claim any start in 0..files.size {
+    files[start].is_backup()
+      and files[start].header.to <= moment
+      and has_chain(files, removed, start, last)
+  }
+
+  decreases restoring.max_chain_size(files[last])
+
+  if first == last {
+    prove has_chain(files, removed, first, last)
+    return
+  }
+
+  indexes = range_list(0, files.size)
+  if indexes.first_where(i => needed[i] and is_base(files[i], files[last], cutoff)) is some(base) {
+    prove has_chain(files, removed, base, base)
+    prove has_chain(files, removed, base, last)
+    return
+  }
+
+  if indexes.first_where(i => can_follow(files[i], files[last]) and has_chain(files, [], first, i))
+      is some(before) {
+    chain_survives(files, needed, removed, cutoff, first, before, moment)
+    prove every start in 0..files.size {
+      if has_chain(files, removed, start, before) { has_chain(files, removed, start, last) }
+    }
+  }
+}

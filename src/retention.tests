@@ -1,0 +1,47 @@
+import ./samples { backup, minute, names_of, place, segment, segments, with_times }
+
+fn unneeded(files: [File], cutoff: Int) -> Text {
+  stored = Archive.of(files)
+  names_of(stored, unneeded_files(stored, needed_files(stored, minute(cutoff)), minute(cutoff)))
+}
+
+fn trunk() -> List<File> {
+  segments(1, [0, 1, 2, 3, 4, 5]) + [backup(1, 1), backup(1, 3)]
+}
+
+test "what's older than the last backup before the period is unneeded" {
+  expect unneeded(trunk(), each(35, 40, 60)) == "s1-0 b1-1 s1-1 s1-2"
+  expect unneeded(trunk(), each(15, 34)) == "s1-0"
+}
+
+test "everything stays if no backup is old enough" { expect unneeded(trunk(), 14) == "" }
+
+test "of the backups in one segment, the newest stays, with its copies" {
+  older = File { ..with_times(backup(1, 3), 31, 31), name: "older" }
+  files = [older, backup(1, 3), File { ..backup(1, 3), name: "copy" }, segment(1, 3)]
+  expect unneeded(files, 38) == "older"
+}
+
+test "a flawed backup doesn't replace an older one, and a flawed file is never listed" {
+  var files = trunk()
+  files[7].flaw = :wrong_size(1)
+  files[0].flaw = :unsettled
+  expect unneeded(files, 50) == ""
+}
+
+test "the files before a gap stay, in case the segment turns up" {
+  expect unneeded(trunk().filter(file => file.name != "s1-4"), 55) == "s1-0 b1-1 s1-1 s1-2"
+  expect unneeded(trunk().filter(file => file.name != "s1-3"), 55) == "s1-0"
+  expect unneeded([backup(1, 1), segment(1, 1), segment(3, 7, place(2, 6))], 75) == ""
+}
+
+test "a file that's still landing keeps what it will need" {
+  landing = File { ..segment(1, 6), flaw: :unsettled }
+  expect unneeded(trunk() + [landing], 65) == "s1-0 b1-1 s1-1 s1-2"
+}
+
+test "a backup past a branch point doesn't replace the one that the new branch needs" {
+  files = trunk() + segments(2, [3, 4, 5, 6, 7], place(1, 2))
+  expect unneeded(files, 55) == "s1-0"
+  expect unneeded(files, 65) == "s1-0 b1-3 s1-3 s1-4 s1-5"
+}
