@@ -42,7 +42,7 @@ fn is_segment_before(file: File, next: File) -> Bool {
 }
 
 // `file` is at the same place as `segment`.
-fn is_backup_within(file: File, segment: File) -> Bool {
+pub fn is_backup_within(file: File, segment: File) -> Bool {
   file.is_sound()
     and file.is_backup()
     and file.header.parent == segment.header.parent

@@ -1,0 +1,141 @@
+// Puts together all that's known about an archive at one moment.
+import ./archive { Archive, File }
+import ./chains
+import ./coverage { Span }
+import ./gaps { Run }
+import ./restoring { can_restore }
+import ./retention
+import ./tips { Tip }
+
+pub type Period = Duration where it >= 0s
+
+pub data Promise {
+  // How far back from now every moment should be recoverable.
+  keep: Period,
+  // How old the newest recoverable moment may be.
+  max_lag: Period,
+}
+
+pub type Verdict = kept | no_files | tip_unreachable | too_short | too_stale
+
+// Two sound files that are neighbors by their numbers, but whose times or parents disagree.
+pub data Misfit { earlier: Text, later: Text }
+
+pub type Survey {
+  pub readonly at: Moment,
+  pub readonly promise: Promise,
+  pub readonly stored: Archive,
+  pub readonly spans: List<Span>,
+  pub readonly tips: List<Tip>,
+  pub readonly verdict: Verdict,
+  // Nothing that holds a moment from here on is unneeded.
+  pub readonly cutoff: Moment,
+  pub readonly missing: List<Run>,
+  pub readonly misfits: List<Misfit>,
+  // Indexes into the archive's files.
+  pub readonly unneeded: List<Size>,
+}
+  claim every branch: Int, moment: Moment {
+    coverage.covers(@spans, branch, moment) == any index, file in @stored.files {
+      file.place().branch == branch and can_restore(@stored.files, [], index, moment)
+    }
+  }
+  claim every tip in @tips { tips.is_safe_back_to_backup(@stored.files, tip) }
+  claim @cutoff <= @at - @promise.keep
+  claim retention.keeps_period_whole(@stored.files, @unneeded, @cutoff)
+  claim every i in @unneeded { i < @stored.files.size and @stored.files[i].is_sound() }
+  claim if @verdict is :kept {
+    @tips.last() is some(tip) and reaches_back(@stored.files, tip, @at - @promise.keep)
+  }
+
+// Every moment from `start` to the tip can be restored, in the tip's own history.
+spec fn reaches_back(files: [File], tip: Tip, start: Moment) -> Bool {
+  tip.file < files.size and every moment: Moment {
+    if start <= moment <= files[tip.file].header.to {
+      tips.is_restorable_before(files, tip.file, moment)
+    }
+  }
+}
+
+pub fn Survey.of(files: [File], promise: Promise, now: Moment) -> Survey {
+  stored = Archive.of(files)
+  oldest = chains.oldest_backups(stored)
+  spans = coverage.recoverable_spans(stored, oldest)
+  branch_tips = tips.find_tips(stored, oldest)
+  cutoff = min(now, end_of_history(stored, oldest, branch_tips, now)) - promise.keep
+  needed = retention.needed_files(stored, cutoff)
+  (missing, misfits) = find_breaks(stored, needed, cutoff)
+  Survey {
+    at: now,
+    promise,
+    verdict: judge(stored, branch_tips.last(), promise, now),
+    unneeded: retention.unneeded_files(stored, needed, cutoff),
+    stored,
+    spans,
+    tips: branch_tips,
+    cutoff,
+    missing,
+    misfits,
+  }
+}
+
+// Returns the moment from which cleaning counts the period back. If that were the clock's time,
+// then an archive that had stopped receiving files, or a clock that jumped ahead, would leave
+// nothing.
+fn end_of_history(stored: Archive, oldest: [Size?], branch_tips: [Tip], now: Moment) -> Moment {
+  var newest = stored.files.map(file => file.header.to).min() else return now
+  for index, file in stored.files {
+    if oldest[index] is not none and file.header.to <= now { newest = max(newest, file.header.to) }
+  }
+
+  // The next segment will need the current tip's chain, even if an old primary has written since.
+  current = branch_tips.last() else return newest
+  min(newest, stored.files[current.file].header.to)
+}
+
+fn judge(stored: Archive, current: read Tip?, promise: Promise, now: Moment) -> Verdict {
+  tip = current else return :no_files
+  backup = tip.backup else return :tip_unreachable
+  if now - stored.files[tip.file].header.to > min(promise.max_lag, promise.keep) {
+    return :too_stale
+  }
+
+  if stored.files[backup].header.to > now - promise.keep { return :too_short }
+  :kept
+}
+
+// Finds the breaks that the period depends on. Older ones are what cleaning leaves behind.
+fn find_breaks(stored: Archive, needed: [Bool], cutoff: Moment) -> (List<Run>, List<Misfit>) {
+  var missing = List<Run>(), misfits = List<Misfit>()
+  for index, file in stored.files {
+    if not needed[index] { continue }
+    is_damaged_segment = file.is_segment() and file.flaw is some(flaw) and flaw is not :unsettled
+    if is_damaged_segment and not stored.has_sound_segment(file.place()) {
+      missing.push(Run.of(file.place()))
+    }
+
+    if unfit_segment(stored, index) is some(later) {
+      misfits.push(Misfit { earlier: file.name, later })
+    }
+
+    if retention.base_moment(stored, index, cutoff) is not none { continue }
+    gap = gaps.gap_before(stored, index) else continue
+    missing.extend(gap.missing)
+    if gap.missing.is_empty() and file.is_sound_segment() {
+      earlier = gap.far_side.last_where(i => stored.files[i].is_sound_segment())
+        else panic("a gap with nothing missing has a sound segment on its far side")
+      misfits.push(Misfit { earlier: stored.files[earlier].name, later: file.name })
+    }
+  }
+
+  (gaps.join(missing), misfits)
+}
+
+// If the file at `index` is a sound backup that its own segment can't be replayed on, returns that
+// segment's name.
+fn unfit_segment(stored: Archive, index: Size) -> Text? {
+  file = stored.files[index]
+  if not file.is_backup() or not file.is_sound() { return none }
+  segment = try stored.files_at(file.place()).last_where(other => other.is_sound_segment())
+  if chains.is_backup_within(file, segment) { none } else { segment.name }
+}
