@@ -1,0 +1,254 @@
+// Compares surveys with a made-up database whose real history is known. The model never reads a
+// header: it knows which segment came after which, because it wrote them.
+import ./archive { File }
+import ./header { Header, Place }
+import ./samples { backup, minute, place, segment, with_times }
+import ./survey { Promise, Survey }
+
+type Fate = stored | also_stored | stored_too | lost | cut_short
+
+type Step =
+  | write(Fate)
+  | write_with_backup(Fate, backup: Fate)
+  // A new branch starts this many segments back.
+  | fail_over(back: u8, Fate)
+
+// `previous` and `segment` are indexes into `History.segments`.
+data Written { file: File, fate: Fate, previous: Size? }
+data Taken { file: File, fate: Fate, segment: Size }
+data History { segments: List<Written> = [], backups: List<Taken> = [] }
+
+fn history_of(steps: [Step]) -> History {
+  var history = History {}, branch = 1, parent: Place? = none
+  for step in steps.first_items(14) {
+    var previous = Size.of(history.segments.size - 1)
+    if step is :fail_over(back, _) and previous is some(last) {
+      fork = max(last - Int(back) % 4, 0)
+      previous = fork
+      parent = history.segments[fork].file.place()
+      branch += 1
+    }
+
+    number = if previous is some(index) {
+      history.segments[index].file.place().number + 1
+    } else {
+      0
+    }
+
+    fate = match step {
+      :write(fate) | :write_with_backup(fate, _) | :fail_over(_, fate) => fate
+    }
+
+    if step is :write_with_backup(_, backup_fate) {
+      file = backup(branch, number, parent)
+      history.backups.push(Taken { file, fate: backup_fate, segment: history.segments.size })
+    }
+
+    history.segments.push(Written { file: segment(branch, number, parent), fate, previous })
+  }
+
+  history
+}
+
+fn Fate.is_whole(self) -> Bool { self is not :lost and self is not :cut_short }
+
+fn as_stored(file: File, fate: Fate) -> File? {
+  if fate is :lost {
+    none
+  } else if fate is :cut_short {
+    File { ..file, flaw: :wrong_size(1) }
+  } else {
+    file
+  }
+}
+
+fn History.files(self) -> List<File> {
+  @segments.filter_map(s => as_stored(s.file, s.fate))
+    + @backups.filter_map(b => as_stored(b.file, b.fate))
+}
+
+fn History.with_fate(self, names: [Text], fate: Fate) -> History {
+  var changed = copy self
+  for edit s in changed.segments {
+    if names.has(s.file.name) { s.fate = fate }
+  }
+
+  for edit b in changed.backups {
+    if names.has(b.file.name) { b.fate = fate }
+  }
+
+  changed
+}
+
+fn History.can_restore(self, branch: Int, moment: Moment) -> Bool {
+  backups = @backups.filter(b => b.fate.is_whole() and b.file.header.to <= moment)
+  if backups.any(b => b.file.place().branch == branch and b.file.header.to == moment) {
+    return true
+  }
+
+  for index, written in @segments {
+    if written.file.place().branch != branch { continue }
+    if not written.file.header.from <= moment <= written.file.header.to { continue }
+    var at: Size? = index
+    while at is some(here) and @segments[here].fate.is_whole() {
+      if backups.any(b => b.segment == here) { return true }
+      at = @segments[here].previous
+    }
+  }
+
+  false
+}
+
+// The (branch, minute) pairs that can be restored, from a minute onward.
+fn History.recoverable(self, from: Int) -> List<(Int, Int)> {
+  points(from).filter(((branch, at)) => @can_restore(branch, minute(at)))
+}
+
+// They fall on, just before and just after each segment's ends and each backup.
+fn points(from: Int) -> List<(Int, Int)> {
+  var all = List<(Int, Int)>()
+  for branch in 1..=14 {
+    for at in max(from, 0)..=141 {
+      if at % 5 is 0 | 1 | 4 { all.push((branch, at)) }
+    }
+  }
+
+  all
+}
+
+type Keep = Int where 0 <= it <= 90
+
+fn History.now(self) -> Int {
+  (@segments.map(s => s.file.place().number).max() else 0) * 10 + 10
+}
+
+fn History.survey(self, keep: Keep) -> Survey {
+  Survey.of(@files(), Promise { keep: 1m * keep, max_lag: 24h }, minute(@now()))
+}
+
+fn unneeded_names(found: Survey) -> List<Text> {
+  found.unneeded.map(i => found.stored.files[i].name)
+}
+
+test "the map has exactly the moments that can be restored" (steps: List<Step>) {
+  history = history_of(steps)
+  spans = history.survey(30).spans
+  mapped = points(0).filter(((branch, at)) => {
+    spans.any(span => span.branch == branch and span.from <= minute(at) <= span.to)
+  })
+
+  expect mapped == history.recoverable(0)
+}
+
+test "cleaning costs no moment of the period, even one that a lost segment would bring back" (
+  steps: List<Step>,
+  keep: Keep,
+) {
+  history = history_of(steps)
+  start = history.now() - keep
+  removed = unneeded_names(history.survey(keep))
+  expect history.with_fate(removed, :lost).recoverable(start) == history.recoverable(start)
+
+  // A segment that's later than every file there is can't be foreseen.
+  held = history.files().filter(file => file.header.to >= minute(start))
+  found = history.with_fate(history.segments.map(s => s.file.name), :stored)
+  cleaned = found.with_fate(removed, :lost)
+  for file in held {
+    branch = file.place().branch
+    for moment in [max(file.header.from, minute(start)), file.header.to] {
+      expect cleaned.can_restore(branch, moment) == found.can_restore(branch, moment)
+    }
+  }
+}
+
+test "after cleaning, nothing more is unneeded, and the verdict stands" (
+  steps: List<Step>,
+  keep: Keep,
+) {
+  history = history_of(steps)
+  before = history.survey(keep)
+  after = history.with_fate(unneeded_names(before), :lost).survey(keep)
+  expect after.unneeded.is_empty() and after.verdict == before.verdict
+}
+
+test "each segment that's called missing is real and absent, and with them the tip is reached" (
+  steps: List<Step>,
+  keep: Keep,
+) {
+  var history = history_of([Step.write_with_backup(:stored, :stored)] + steps)
+
+  // Behind a branch that has no files, more segments can be named once one has been found.
+  for _ in history.segments.map(s => s.fate) {
+    var names = List<Text>()
+    for run in history.survey(keep).missing {
+      for number in run.first..=run.last { names.push("s{run.branch}-{number}") }
+    }
+
+    if names.is_empty() { break }
+    expect names.all(
+      name => history.segments.any(s => s.file.name == name and not s.fate.is_whole())
+    )
+    history = history.with_fate(names, :stored)
+  }
+
+  expect history.survey(keep).verdict is not :tip_unreachable
+}
+
+test "in an undamaged archive, each old file that isn't listed is needed" (
+  steps: List<Step>,
+  keep: Keep,
+) {
+  var history = history_of([Step.write_with_backup(:stored, :stored)] + steps)
+  history = history.with_fate(history.segments.map(s => s.file.name), :stored)
+  history = history.with_fate(history.backups.map(b => b.file.name), :stored)
+  found = history.survey(keep)
+  cleaned = history.with_fate(unneeded_names(found), :lost)
+  start = (found.cutoff - minute(0)).seconds() / 60
+  whole = cleaned.recoverable(start)
+  for file in cleaned.files().filter(file => file.header.to < found.cutoff) {
+    if cleaned.with_fate([file.name], :lost).recoverable(start) != whole { continue }
+
+    // The newest backup before the period stays, even if another branch's chain could replace it.
+    expect file.is_backup() and cleaned.segments.any(s => s.file.place().branch > 1)
+    expect cleaned.files().any(other => other.is_segment() and other.place() == file.place())
+  }
+}
+
+type Small = Int where 0 <= it <= 4
+
+// Any header at all, from few enough values that they often collide.
+data Wild {
+  is_backup: Bool,
+  branch: Small,
+  number: Small,
+  parent: (Small, Small)?,
+  times: (Small, Small),
+  flaw: archive.Flaw?,
+}
+
+test "headers that contradict each other cause no panic" (
+  wild: List<Wild>,
+  now: Small,
+  keep: Small,
+) {
+  var files = List<File>()
+  for index, w in wild {
+    var parent: Place? = none
+    if w.parent is some((branch, number)) and branch < w.branch and number < w.number {
+      parent = place(branch, number)
+    }
+
+    file = if w.is_backup {
+      with_times(backup(w.branch, w.number, parent), w.times.0, w.times.0)
+    } else {
+      with_times(segment(w.branch, w.number, parent), w.times.0, w.times.0 + w.times.1)
+    }
+
+    files.push(File { ..file, name: "{index}", flaw: w.flaw })
+  }
+
+  promise = Promise { keep: 1m * keep, max_lag: 1h }
+  found = Survey.of(files, promise, minute(now * 2))
+  reversed = Survey.of(files.reversed(), promise, minute(now * 2))
+  expect found.spans == reversed.spans and unneeded_names(found) == unneeded_names(reversed)
+}
