@@ -41,3 +41,11 @@ pub fn with_times(file: File, from: Int, to: Int) -> File {
 pub fn names_of(files: Archive, indexes: [Size]) -> Text {
   indexes.map(index => files.files[index].name).join(" ")
 }
+
+// The file as it would be on disk, for the database "shop".
+pub fn contents(file: File) -> Text {
+  header = file.header
+  parent = if header.parent is some(fork) { " parent={fork}" } else { "" }
+  times = if file.is_backup() { "at={header.to}" } else { "from={header.from} to={header.to}" }
+  "HFB1 {header.kind.name} database=shop segment={header.place}{parent} {times} size=4\nbody"
+}

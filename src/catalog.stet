@@ -1,0 +1,116 @@
+// Keeps track of what's in the archive's folder, and of which files have settled.
+import file_details
+import io
+import system { FileTime }
+import ./findings { Finding, Reason, Stray }
+import ./header
+
+pub data Source {
+  top: Path,
+  database: Text,
+  // How long a file has to be left alone before it's relied on.
+  settle: Duration,
+}
+
+// This changes whenever a file does. Unlike `modified`, `changed` can't be set back, as by `cp -p`.
+data Stamp { device: Int, inode: Int, size: Int, modified: FileTime, changed: FileTime }
+
+// `seen` is none if the file couldn't be read.
+data Entry { finding: Finding, seen: Seen? }
+data Seen { stamp: Stamp, quiet_at: MonotonicTime }
+
+pub type Catalog {
+  pub readonly source: Source,
+  // The keys are paths below the top.
+  entries: Map<Text, Entry> = Map(),
+}
+
+pub fn Catalog.new(source: Source) -> Catalog { Catalog { source } }
+
+pub fn Catalog.findings(self) -> List<Finding> { @entries.map((_, entry) => entry.finding) }
+
+pub fn Catalog.has_unsettled(self) -> Bool {
+  @entries.any((_, entry) => entry.finding.is_unsettled())
+}
+
+// A name with a dot is a transfer's temporary file or a snapshot, and only root can read
+// lost+found.
+pub fn is_hidden(path: Str) -> Bool {
+  path.split('/').any(name => name.starts_with(".") or name == "lost+found")
+}
+
+// Looks at the whole tree. Fails only if the top can't be listed, or the task is canceled.
+pub fn Catalog.scan(edit self) {
+  folder = io.Folder.open_to_read(@source.top)
+  var entries = Map<Text, Entry>(), pending = list_paths(folder, "")
+
+  // `Folder.walk` would give up on a whole folder because of one entry that it couldn't look at.
+  while pending.pop() is some(path) {
+    entry = @visit(folder, path, edit pending) catch e { entry_after_failure(path, e) }
+    if entry is some(found) { entries[path] = found }
+  }
+
+  @entries = entries
+}
+
+// Returns a file's entry, or adds what's in a folder to `pending`.
+fn Catalog.visit(self, folder: io.Folder, path: Str, edit pending: List<Text>) -> Entry? {
+  read_entry(@source, folder, path, @entries.get(path)) catch e {
+    if e.reason is not :is_folder { fail e }
+    pending.append(list_paths(folder, path))
+    return none
+  }
+}
+
+fn list_paths(folder: io.Folder, path: Str) -> List<Text> {
+  prefix = if path.is_empty() { "" } else { "{path}/" }
+  folder.list_names(path).filter(name => not is_hidden(name)).map(name => "{prefix}{name}")
+}
+
+fn read_entry(source: Source, folder: io.Folder, path: Str, known: read Entry?) -> Entry {
+  file = folder.open(path)
+  stamp = stamp_of(file)
+  var quiet_at = Clock.monotonic() + time_until_quiet(stamp, source.settle)
+  if known is some(entry) and entry.seen is some(seen) and seen.stamp == stamp {
+    if not entry.finding.is_unsettled() { return entry }
+    quiet_at = seen.quiet_at
+  }
+
+  // Where the system can't tell whether there's a writer, the quiet time has to do.
+  was_quiet = Clock.monotonic() >= quiet_at and folder.is_open_for_writing(path) != true
+
+  // A file that shrinks meanwhile gets a new stamp, so it counts as unsettled.
+  start = file.read_exact(0, min(stamp.size, header.max_bytes)) else []
+  is_settled = was_quiet and stamp_of(file) == stamp
+  finding = findings.classify(path, start, stamp.size, is_settled, source.database)
+  Entry { finding, seen: Seen { stamp, quiet_at } }
+}
+
+// A file whose time is in the future waits the whole of `settle`, and no longer.
+fn time_until_quiet(stamp: Stamp, settle: Duration) -> Duration {
+  age = max(Clock.now() - stamp.changed.moment(), 0s)
+  max(settle - age, 0s)
+}
+
+fn stamp_of(file: io.File) -> Stamp {
+  details = file_details.metadata_of(file)
+  Stamp {
+    device: details.device,
+    inode: details.inode,
+    size: details.size,
+    modified: details.modified,
+    changed: details.changed,
+  }
+}
+
+// Returns none if there's no file at `path` any more.
+fn entry_after_failure(path: Str, error: io.Error) -> Entry? {
+  reason: Reason = match error.reason {
+    :canceled => fail error
+    :missing | :not_folder | :is_folder => return none
+    :link | :not_file => :not_file
+    else => :unreadable(error.reason)
+  }
+
+  Entry { finding: :stray(Stray { name: path, reason }), seen: none }
+}
