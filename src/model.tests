@@ -2,7 +2,7 @@
 // header: it knows which segment came after which, because it wrote them.
 import ./archive { File }
 import ./header { Header, Place }
-import ./samples { backup, minute, place, segment, with_times }
+import ./samples { as_findings, backup, minute, place, segment, with_times }
 import ./survey { Promise, Survey }
 
 type Fate = stored | also_stored | stored_too | lost | cut_short
@@ -123,7 +123,7 @@ fn History.now(self) -> Int {
 }
 
 fn History.survey(self, keep: Keep) -> Survey {
-  Survey.of(@files(), Promise { keep: 1m * keep, max_lag: 24h }, minute(@now()))
+  Survey.of(as_findings(@files()), Promise { keep: 1m * keep, max_lag: 24h }, minute(@now()))
 }
 
 fn unneeded_names(found: Survey) -> List<Text> {
@@ -248,7 +248,7 @@ test "headers that contradict each other cause no panic" (
   }
 
   promise = Promise { keep: 1m * keep, max_lag: 1h }
-  found = Survey.of(files, promise, minute(now * 2))
-  reversed = Survey.of(files.reversed(), promise, minute(now * 2))
+  found = Survey.of(as_findings(files), promise, minute(now * 2))
+  reversed = Survey.of(as_findings(files.reversed()), promise, minute(now * 2))
   expect found.spans == reversed.spans and unneeded_names(found) == unneeded_names(reversed)
 }

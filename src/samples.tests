@@ -1,5 +1,6 @@
 // Files for tests. Times are in minutes, and segment N runs from 10 N to 10 N + 10.
 import ./archive { Archive, File }
+import ./findings { Finding }
 import ./header { Header, Number, Place }
 
 pub fn minute(count: Int) -> Moment { Moment.from_seconds(count * 60) }
@@ -38,8 +39,10 @@ pub fn with_times(file: File, from: Int, to: Int) -> File {
   File { ..file, header: Header { ..file.header, from: minute(from), to: minute(to) } }
 }
 
-pub fn names_of(files: Archive, indexes: [Size]) -> Text {
-  indexes.map(index => files.files[index].name).join(" ")
+pub fn as_findings(files: [File]) -> List<Finding> { files.map(file => Finding.file(file)) }
+
+pub fn names_of(stored: Archive, indexes: [Size]) -> Text {
+  indexes.map(index => stored.files[index].name).join(" ")
 }
 
 // The file as it would be on disk, for the database "shop".

@@ -2,6 +2,7 @@
 import ./archive { Archive, File }
 import ./chains
 import ./coverage { Span }
+import ./findings { Finding, Stray }
 import ./gaps { Run }
 import ./restoring { can_restore }
 import ./retention
@@ -25,6 +26,7 @@ pub type Survey {
   pub readonly at: Moment,
   pub readonly promise: Promise,
   pub readonly stored: Archive,
+  pub readonly strays: List<Stray>,
   pub readonly spans: List<Span>,
   pub readonly tips: List<Tip>,
   pub readonly verdict: Verdict,
@@ -57,8 +59,14 @@ spec fn reaches_back(files: [File], tip: Tip, start: Moment) -> Bool {
   }
 }
 
-pub fn Survey.of(files: [File], promise: Promise, now: Moment) -> Survey {
-  stored = Archive.of(files)
+pub fn Survey.of(found: [Finding], promise: Promise, now: Moment) -> Survey {
+  claim result.at == now and result.promise == promise
+  claim every file in result.stored.files {
+    if file.is_sound() { found.has(:file(file)) }
+  }
+
+  stored = Archive.of(found.filter_map(each => if each is :file(file) { file } else { none }))
+  strays = found.filter_map(each => if each is :stray(stray) { stray } else { none })
   oldest = chains.oldest_backups(stored)
   spans = coverage.recoverable_spans(stored, oldest)
   branch_tips = tips.find_tips(stored, oldest)
@@ -71,6 +79,7 @@ pub fn Survey.of(files: [File], promise: Promise, now: Moment) -> Survey {
     verdict: judge(stored, branch_tips.last(), promise, now),
     unneeded: retention.unneeded_files(stored, needed, cutoff),
     stored,
+    strays: strays.sorted_by(stray => stray.name[..]),
     spans,
     tips: branch_tips,
     cutoff,

@@ -1,7 +1,7 @@
 import ./samples { backup, minute, names_of, place, segment, segments, with_times }
 
 fn survey_at(now: Int, files: [File], keep: Period = 20m, max_lag: Period = 20m) -> Survey {
-  Survey.of(files, Promise { keep, max_lag }, minute(now))
+  Survey.of(samples.as_findings(files), Promise { keep, max_lag }, minute(now))
 }
 
 fn Survey.unneeded_names(self) -> Text { names_of(@stored, @unneeded) }

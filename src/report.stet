@@ -1,0 +1,92 @@
+// Puts a survey into words. Each line starts with a word that says what it's about.
+import printf
+import time
+import ./archive { File }
+import ./coverage { Span }
+import ./findings { Stray }
+import ./survey { Survey }
+import ./tips { Tip }
+
+pub fn full_report(found: Survey) -> Text {
+  var lines: List<Text> = ["as of: {moment_text(found.at)}", promise_line(found)]
+  lines.append(found.tips.map(tip => branch_line(found, tip)))
+  lines.append(found.spans.map(span => span_line("recoverable", span)))
+  lines.append(found.missing.map(run => "missing: {run}"))
+  lines.append(problem_lines(found))
+  lines.append(unsettled_names(found).map(name => "unsettled: {name}"))
+  lines.append(unneeded_lines(found))
+  as_text(lines)
+}
+
+// Whoever can write to the archive chooses names and headers, and mustn't be able to forge a line.
+pub fn as_text(lines: [Text]) -> Text {
+  lines.map(line => printf.replace_control_chars(line) + "\n").join("")
+}
+
+pub fn moment_text(moment: Moment) -> Text { time.format(moment).replace(".000Z", "Z") }
+
+pub fn promise_line(found: Survey) -> Text {
+  match found.verdict {
+    :kept => "promise: kept"
+    :no_files => "promise: BROKEN, there are no backups or segments"
+    :tip_unreachable => "promise: BROKEN, no backup leads to the current tip"
+    :too_short => "promise: BROKEN, the current tip's chain doesn't go back far enough"
+    :too_stale => "promise: BROKEN, the current tip is too old"
+  }
+}
+
+pub fn branch_line(found: Survey, tip: Tip) -> Text {
+  header = found.stored.files[tip.file].header
+  origin = if tip.parent is some(fork) { " after {fork}" } else { "" }
+  current = if found.tips.last() == tip { " (current)" } else { "" }
+  reach = if tip.backup is some(index) {
+    backup = found.stored.files[index]
+    "safe back to {moment_text(backup.header.to)} from {backup.name}"
+  } else {
+    "NOT recoverable"
+  }
+
+  "branch {tip.branch}{origin}{current}: tip {header.place} at {moment_text(header.to)}, {reach}"
+}
+
+pub fn span_line(label: Str, span: Span) -> Text {
+  start = "{label}: branch {span.branch}, {moment_text(span.from)}"
+  if span.from == span.to { "{start} only" } else { "{start} to {moment_text(span.to)}" }
+}
+
+// The lines about settled files that someone should look at.
+pub fn problem_lines(found: Survey) -> List<Text> {
+  misfits =
+    found.misfits.map(misfit => "misfit: {misfit.later} doesn't follow on from {misfit.earlier}")
+  misfits + found.stored.files.filter_map(flaw_line) + found.strays.filter_map(stray_line)
+}
+
+fn flaw_line(file: File) -> Text? {
+  reason = match try file.flaw {
+    :unsettled => return none
+    :wrong_size(size) =>
+      "its body has {size.with_noun("byte", "bytes")}, not {file.header.body_size}"
+    :contradicted => "another file differs, and is also segment {file.place()}"
+  }
+
+  "damaged: {file.name}: {reason}"
+}
+
+fn stray_line(stray: Stray) -> Text? {
+  match stray.reason {
+    :unsettled => none
+    :unreadable(error) => "unreadable: {stray.name}: {error}"
+    :not_file => "ignored: {stray.name}: it isn't a regular file"
+    :bad_header(problem) => "ignored: {stray.name}: {problem.message()}"
+  }
+}
+
+fn unsettled_names(found: Survey) -> List<Text> {
+  files = found.stored.files.filter(file => file.flaw is some(:unsettled))
+  strays = found.strays.filter(stray => stray.reason is :unsettled)
+  files.map(file => file.name) + strays.map(stray => stray.name)
+}
+
+pub fn unneeded_lines(found: Survey) -> List<Text> {
+  found.unneeded.map(index => "unneeded: {found.stored.files[index].name}")
+}
