@@ -1,8 +1,9 @@
-// howfar report ARCHIVE --database NAME --keep DURATION
+// howfar report|unneeded ARCHIVE --database NAME --keep DURATION
 //
 // Exits with 0 if the promise is kept, 1 if it's broken, and 2 if the command couldn't do its job.
 import cli
 import io
+import system
 import tasks
 import ./catalog { Catalog, Source }
 import ./report
@@ -19,6 +20,13 @@ data Options {
 
 type Command =
   | report(archive: cli.File)  // print the map once, and exit with 1 if the promise is broken
+  | unneeded(archive: cli.File, Listing)  // print the paths of the files that can be removed
+
+data Listing {
+  null: Bool,  // end each path with a NUL, for xargs -0
+}
+
+Listing is cli.Cli { null as "-0 --null" }
 
 Options is cli.Cli {
   database as "--database NAME"
@@ -44,6 +52,23 @@ fn survey_once(source: Source, promise: Promise) -> Survey {
   Survey.of(found.findings(), promise, Clock.now())
 }
 
+fn print_unneeded(found: Survey, top: Str, listing: Listing) -> u8 {
+  if survey.hides_files(found.strays) {
+    return io.report(2, "howfar: part of the archive can't be read, so nothing is safe to remove")
+  }
+
+  paths = found.unneeded.map(index => "{top.trim_suffix("/")}/{found.stored.files[index].name}")
+
+  // A reader would take each half of such a path for a file to remove.
+  if not listing.null and paths.any(path => path.contains("\n")) {
+    return io.report(2, "howfar: a path has a newline in it, so use --null")
+  }
+
+  ending = if listing.null { "\0" } else { "\n" }
+  io.with_stdout(add => for path in paths { add(system.raw_name_bytes(path + ending)) })
+  0
+}
+
 fn run(options: Options) -> u8 {
   promise = Promise { keep: options.keep, max_lag: options.max_lag else options.keep }
   match options.command {
@@ -51,6 +76,9 @@ fn run(options: Options) -> u8 {
       found = survey_once(options.source(archive), promise)
       io.with_stdout(add => add(report.full_report(found)))
       if found.verdict is :kept { 0 } else { 1 }
+    }
+    :unneeded(archive, listing) => {
+      print_unneeded(survey_once(options.source(archive), promise), archive.text(), listing)
     }
   }
 }

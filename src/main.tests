@@ -87,3 +87,31 @@ test "a missing folder or a bad option is trouble, and not a verdict" with scena
     expect run_command("report top --database shop").exit_code == 2
   })
 }
+
+test "removing the unneeded files keeps the promise, and leaves nothing to remove" with scenarios {
+  with_archive(() => {
+    listed = run_command("unneeded top/ {options}")
+    expect listed == CommandResult { stdout: "top/s1-0\ntop/b1-1\ntop/s1-1\ntop/s1-2\n" }
+    for path in listed.stdout.lines() { remove_file(path) }
+    expect run_command("report top {options}").exit_code == 0
+    expect run_command("unneeded top {options}") == CommandResult {}
+  })
+}
+
+test "a path with a newline is only listed with --null" with scenarios {
+  with_archive(() => {
+    write_file("top/x\nb1-3", contents(segment(1, 2)))
+    refused = run_command("unneeded top {options}")
+    expect refused.exit_code == 2 and refused.stdout == "" and refused.stderr.contains("--null")
+    expect run_command("unneeded top -0 {options}").stdout.ends_with("\0top/s1-2\0top/x\nb1-3\0")
+  })
+}
+
+test "nothing is unneeded while a file can't be read" with scenarios {
+  with_archive(() => {
+    main_host().edit_disk(disk => disk.denied = ["top/s1-4"])
+    refused = run_command("unneeded top {options}")
+    expect refused.exit_code == 2 and refused.stdout == ""
+    expect report_without_time().ends_with("unreadable: s1-4: access is denied\n")
+  })
+}

@@ -46,6 +46,7 @@ pub type Survey {
   claim @cutoff <= @at - @promise.keep
   claim retention.keeps_period_whole(@stored.files, @unneeded, @cutoff)
   claim every i in @unneeded { i < @stored.files.size and @stored.files[i].is_sound() }
+  claim if @strays.any(stray => stray.reason is :unreadable(_)) { @unneeded.is_empty() }
   claim if @verdict is :kept {
     @tips.last() is some(tip) and reaches_back(@stored.files, tip, @at - @promise.keep)
   }
@@ -77,7 +78,11 @@ pub fn Survey.of(found: [Finding], promise: Promise, now: Moment) -> Survey {
     at: now,
     promise,
     verdict: judge(stored, branch_tips.last(), promise, now),
-    unneeded: retention.unneeded_files(stored, needed, cutoff),
+    unneeded: if hides_files(strays) {
+      []
+    } else {
+      retention.unneeded_files(stored, needed, cutoff)
+    },
     stored,
     strays: strays.sorted_by(stray => stray.name[..]),
     spans,
@@ -87,6 +92,9 @@ pub fn Survey.of(found: [Finding], promise: Promise, now: Moment) -> Survey {
     misfits,
   }
 }
+
+// What couldn't be read may hold part of the period, and need any of the older files.
+pub fn hides_files(strays: [Stray]) -> Bool { strays.any(stray => stray.reason is :unreadable(_)) }
 
 // Returns the moment from which cleaning counts the period back. If that were the clock's time,
 // then an archive that had stopped receiving files, or a clock that jumped ahead, would leave

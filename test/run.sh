@@ -45,3 +45,9 @@ cat s4 >&3
 expect_report 1 'unsettled: s4'
 exec 3>&-
 expect_report 0 'promise: kept'
+
+# Cleaning removes just the old files, even one whose name isn't UTF-8.
+mv top/s0 "top/$(printf 'old \377')"
+howfar unneeded top --null | xargs -0 rm --
+test "$(ls top | tr '\n' ' ')" = 'b3 s3 s4 s5 '
+expect_report 0 "safe back to $(stamp 35) from b3"
