@@ -57,7 +57,7 @@ fn print_unneeded(found: Survey, top: Str, listing: Listing) -> u8 {
     return io.report(2, "howfar: part of the archive can't be read, so nothing is safe to remove")
   }
 
-  paths = found.unneeded.map(index => "{top.trim_suffix("/")}/{found.stored.files[index].name}")
+  paths = found.unneeded_names().map(name => "{top.trim_suffix("/")}/{name}")
 
   // A reader would take each half of such a path for a file to remove.
   if not listing.null and paths.any(path => path.contains("\n")) {

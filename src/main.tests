@@ -2,7 +2,7 @@
 // times, so periods count back from the newest file.
 import server/scenarios { CommandResult, main_host, remove_file, run_command, write_file }
 import ./archive { File }
-import ./samples { backup, contents, place, segment, segments, with_times }
+import ./samples { backup, contents, place, segment, segments, short, with_times }
 
 const options = "--database shop --keep 20m"
 
@@ -18,9 +18,6 @@ fn with_archive(scene: fn()) {
     scene()
   })
 }
-
-// The times all fall on the first day of 1970, which is left out.
-fn short(text: Str) -> Text { text.replace("1970-01-01T", "").replace(":00Z", "") }
 
 fn report_without_time() -> Text {
   short(run_command("report top {options}").stdout.cut('\n').1 else panic("it printed no line"))

@@ -126,10 +126,6 @@ fn History.survey(self, keep: Keep) -> Survey {
   Survey.of(as_findings(@files()), Promise { keep: 1m * keep, max_lag: 24h }, minute(@now()))
 }
 
-fn unneeded_names(found: Survey) -> List<Text> {
-  found.unneeded.map(i => found.stored.files[i].name)
-}
-
 test "the map has exactly the moments that can be restored" (steps: List<Step>) {
   history = history_of(steps)
   spans = history.survey(30).spans
@@ -146,7 +142,7 @@ test "cleaning costs no moment of the period, even one that a lost segment would
 ) {
   history = history_of(steps)
   start = history.now() - keep
-  removed = unneeded_names(history.survey(keep))
+  removed = history.survey(keep).unneeded_names()
   expect history.with_fate(removed, :lost).recoverable(start) == history.recoverable(start)
 
   // A segment that's later than every file there is can't be foreseen.
@@ -167,7 +163,7 @@ test "after cleaning, nothing more is unneeded, and the verdict stands" (
 ) {
   history = history_of(steps)
   before = history.survey(keep)
-  after = history.with_fate(unneeded_names(before), :lost).survey(keep)
+  after = history.with_fate(before.unneeded_names(), :lost).survey(keep)
   expect after.unneeded.is_empty() and after.verdict == before.verdict
 }
 
@@ -202,7 +198,7 @@ test "in an undamaged archive, each old file that isn't listed is needed" (
   history = history.with_fate(history.segments.map(s => s.file.name), :stored)
   history = history.with_fate(history.backups.map(b => b.file.name), :stored)
   found = history.survey(keep)
-  cleaned = history.with_fate(unneeded_names(found), :lost)
+  cleaned = history.with_fate(found.unneeded_names(), :lost)
   start = (found.cutoff - minute(0)).seconds() / 60
   whole = cleaned.recoverable(start)
   for file in cleaned.files().filter(file => file.header.to < found.cutoff) {
@@ -250,5 +246,5 @@ test "headers that contradict each other cause no panic" (
   promise = Promise { keep: 1m * keep, max_lag: 1h }
   found = Survey.of(as_findings(files), promise, minute(now * 2))
   reversed = Survey.of(as_findings(files.reversed()), promise, minute(now * 2))
-  expect found.spans == reversed.spans and unneeded_names(found) == unneeded_names(reversed)
+  expect found.spans == reversed.spans and found.unneeded_names() == reversed.unneeded_names()
 }

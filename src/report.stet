@@ -9,12 +9,12 @@ import ./tips { Tip }
 
 pub fn full_report(found: Survey) -> Text {
   var lines: List<Text> = ["as of: {moment_text(found.at)}", promise_line(found)]
-  lines.append(found.tips.map(tip => branch_line(found, tip)))
+  lines.append(branch_lines(found))
   lines.append(found.spans.map(span => span_line("recoverable", span)))
   lines.append(found.missing.map(run => "missing: {run}"))
   lines.append(problem_lines(found))
   lines.append(unsettled_names(found).map(name => "unsettled: {name}"))
-  lines.append(unneeded_lines(found))
+  lines.append(found.unneeded_names().map(name => "unneeded: {name}"))
   as_text(lines)
 }
 
@@ -35,7 +35,9 @@ pub fn promise_line(found: Survey) -> Text {
   }
 }
 
-pub fn branch_line(found: Survey, tip: Tip) -> Text {
+pub fn branch_lines(found: Survey) -> List<Text> { found.tips.map(tip => branch_line(found, tip)) }
+
+fn branch_line(found: Survey, tip: Tip) -> Text {
   header = found.stored.files[tip.file].header
   origin = if tip.parent is some(fork) { " after {fork}" } else { "" }
   current = if found.tips.last() == tip { " (current)" } else { "" }
@@ -85,8 +87,4 @@ fn unsettled_names(found: Survey) -> List<Text> {
   files = found.stored.files.filter(file => file.flaw is some(:unsettled))
   strays = found.strays.filter(stray => stray.reason is :unsettled)
   files.map(file => file.name) + strays.map(stray => stray.name)
-}
-
-pub fn unneeded_lines(found: Survey) -> List<Text> {
-  found.unneeded.map(index => "unneeded: {found.stored.files[index].name}")
 }

@@ -52,3 +52,6 @@ pub fn contents(file: File) -> Text {
   times = if file.is_backup() { "at={header.to}" } else { "from={header.from} to={header.to}" }
   "HFB1 {header.kind.name} database=shop segment={header.place}{parent} {times} size=4\nbody"
 }
+
+// The times all fall on the first day of 1970, which is left out.
+pub fn short(text: Str) -> Text { text.replace("1970-01-01T", "").replace(":00Z", "") }

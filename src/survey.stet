@@ -93,6 +93,10 @@ pub fn Survey.of(found: [Finding], promise: Promise, now: Moment) -> Survey {
   }
 }
 
+pub fn Survey.unneeded_names(self) -> List<Text> {
+  @unneeded.map(index => @stored.files[index].name)
+}
+
 // What couldn't be read may hold part of the period, and need any of the older files.
 pub fn hides_files(strays: [Stray]) -> Bool { strays.any(stray => stray.reason is :unreadable(_)) }
 

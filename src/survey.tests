@@ -1,11 +1,11 @@
-import ./samples { backup, minute, names_of, place, segment, segments, with_times }
+import ./samples { backup, minute, place, segment, segments, with_times }
 
 fn survey_at(now: Int, files: [File], keep: Period = 20m, max_lag: Period = 20m) -> Survey {
   Survey.of(samples.as_findings(files), Promise { keep, max_lag }, minute(now))
 }
 
-fn Survey.unneeded_names(self) -> Text { names_of(@stored, @unneeded) }
-fn Survey.missing_names(self) -> Text { @missing.map(run => "{run}").join(", ") }
+fn Survey.unneeded_text(self) -> Text { @unneeded_names().join(" ") }
+fn Survey.missing_text(self) -> Text { @missing.map(run => "{run}").join(", ") }
 
 fn trunk(without: Str = "") -> List<File> {
   files = segments(1, [0, 1, 2, 3, 4, 5]) + [backup(1, 1), backup(1, 3)]
@@ -24,34 +24,34 @@ test "the promise is kept if the current tip is recent, and its chain reaches ba
 }
 
 test "a stalled archive or a wrong clock doesn't make more files unneeded" {
-  expect survey_at(each(60, 1_000_000), trunk()).unneeded_names() == "s1-0 b1-1 s1-1 s1-2"
-  expect survey_at(0, trunk()).unneeded_names() == ""
+  expect survey_at(each(60, 1_000_000), trunk()).unneeded_text() == "s1-0 b1-1 s1-1 s1-2"
+  expect survey_at(0, trunk()).unneeded_text() == ""
 }
 
 test "nor does a file that's dated in the future" {
   files = trunk() + [backup(9, 900_000)]
-  expect survey_at(each(60, 1_000), files).unneeded_names() == "s1-0 b1-1 s1-1 s1-2"
+  expect survey_at(each(60, 1_000), files).unneeded_text() == "s1-0 b1-1 s1-1 s1-2"
 }
 
 test "nothing is unneeded while nothing is recoverable" {
-  expect survey_at(1_000, segments(1, [1, 2]) + [segment(2, 70)]).unneeded_names() == ""
+  expect survey_at(1_000, segments(1, [1, 2]) + [segment(2, 70)]).unneeded_text() == ""
 }
 
 test "the current branch keeps its chain while an old primary goes on writing" {
-  expect survey_at(60, trunk() + [segment(2, 2, place(1, 1))], keep: 10m).unneeded_names() == "s1-0"
+  expect survey_at(60, trunk() + [segment(2, 2, place(1, 1))], keep: 10m).unneeded_text() == "s1-0"
 }
 
 test "only the gaps that the period depends on are named" {
-  expect survey_at(60, trunk("s1-4")).missing_names() == "segment 1/4"
-  expect survey_at(60, trunk("s1-2")).missing_names() == ""
-  expect survey_at(60, trunk("s1-2"), keep: 30m).missing_names() == "segment 1/2"
+  expect survey_at(60, trunk("s1-4")).missing_text() == "segment 1/4"
+  expect survey_at(60, trunk("s1-2")).missing_text() == ""
+  expect survey_at(60, trunk("s1-2"), keep: 30m).missing_text() == "segment 1/2"
 }
 
 test "a damaged tip is missing, but one that's landing isn't" {
   with_tip = trunk() + [File { ..segment(1, 6), flaw: :wrong_size(0) }]
-  expect survey_at(70, with_tip).missing_names() == "segment 1/6"
+  expect survey_at(70, with_tip).missing_text() == "segment 1/6"
   landing = trunk() + [File { ..segment(1, 6), flaw: :unsettled }]
-  expect survey_at(70, landing).missing_names() == ""
+  expect survey_at(70, landing).missing_text() == ""
 }
 
 test "neighbors that don't fit are named" {

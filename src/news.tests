@@ -1,0 +1,66 @@
+import ./samples { as_findings, backup, minute, segment, segments, short }
+import ./survey { Promise }
+
+fn trunk(without: [Str] = []) -> List<File> {
+  files = segments(1, [1, 2, 3, 4, 5]) + [backup(1, 1), backup(1, 3)]
+  files.filter(file => not without.has(file.name))
+}
+
+// Returns whether the news is bad, and its lines.
+fn news_of(before: [File], after: [File], keep: survey.Period = 20m) -> (Bool, Text) {
+  promise = Promise { keep, max_lag: keep }
+  found = between(
+    Survey.of(as_findings(before), promise, minute(60)),
+    Survey.of(as_findings(after), promise, minute(60)),
+  )
+  (found.is_bad, short(found.lines.join("; ")))
+}
+
+test "no change is no news, and nor is a renamed segment or one that's landing" {
+  expect news_of(trunk(), trunk()) == (false, "")
+  expect news_of(trunk(), trunk(["s1-4"]) + [File { ..segment(1, 4), name: "x" }]) == (false, "")
+  expect news_of(trunk(), trunk() + [File { ..segment(1, 6), flaw: :unsettled }]) == (false, "")
+}
+
+test "a hole loses all that depends on it" {
+  expect news_of(trunk(), trunk(["s1-4"]))
+    == (
+      true,
+      "lost: branch 1, 00:40 to 01:00; missing: segment 1/4; "
+        + "branch 1 (current): tip 1/5 at 01:00, NOT recoverable; "
+        + "promise: BROKEN, no backup leads to the current tip; keep: b1-1; keep: s1-1; keep: s1-2",
+    )
+}
+
+test "a removed tip or backup is named, though it leaves no gap" {
+  expect news_of(trunk(), trunk(["s1-5"])).1
+    .starts_with("lost: branch 1, 00:50 to 01:00; missing: segment 1/5; ")
+  expect news_of(trunk(), []).1.starts_with(
+    "lost: branch 1, 00:15 to 01:00; missing: segments 1/3 to 1/5; missing: backup b1-3"
+  )
+}
+
+test "cleaning isn't a loss, even up to the period's first moment" {
+  expect news_of(trunk(), trunk(["b1-1", "s1-1", "s1-2"]), each(20m, 25m))
+    == (
+      false,
+      "expired: branch 1, 00:15 to 00:35; "
+        + "branch 1 (current): tip 1/5 at 01:00, safe back to 00:35 from b1-3",
+    )
+}
+
+test "a new segment extends the map, and frees old files" {
+  expect news_of(trunk(["s1-5"]), trunk())
+    == (
+      false,
+      "gained: branch 1, 00:50 to 01:00; "
+        + "branch 1 (current): tip 1/5 at 01:00, safe back to 00:15 from b1-1; "
+        + "unneeded: b1-1; unneeded: s1-1; unneeded: s1-2",
+    )
+}
+
+test "a damaged file is bad news, even if nothing is lost" {
+  damaged = File { ..backup(1, 5), flaw: :wrong_size(0) }
+  expect news_of(trunk(), trunk() + [damaged])
+    == (true, "damaged: b1-5: its body has 0 bytes, not 4")
+}
