@@ -2,6 +2,7 @@
 import file_details
 import io
 import system { FileTime }
+import tasks
 import ./findings { Finding, Reason, Stray }
 import ./header
 
@@ -15,7 +16,7 @@ pub data Source {
 // This changes whenever a file does. Unlike `modified`, `changed` can't be set back, as by `cp -p`.
 data Stamp { device: Int, inode: Int, size: Int, modified: FileTime, changed: FileTime }
 
-// `seen` is none if the file couldn't be read.
+// If `seen` is none, the file has to be read afresh.
 data Entry { finding: Finding, seen: Seen? }
 data Seen { stamp: Stamp, quiet_at: MonotonicTime }
 
@@ -23,15 +24,15 @@ pub type Catalog {
   pub readonly source: Source,
   // The keys are paths below the top.
   entries: Map<Text, Entry> = Map(),
+  // The paths that have been touched or haven't settled, and so need another look.
+  unsettled: Set<Text> = Set(),
 }
 
 pub fn Catalog.new(source: Source) -> Catalog { Catalog { source } }
 
 pub fn Catalog.findings(self) -> List<Finding> { @entries.map((_, entry) => entry.finding) }
 
-pub fn Catalog.has_unsettled(self) -> Bool {
-  @entries.any((_, entry) => entry.finding.is_unsettled())
-}
+pub fn Catalog.has_unsettled(self) -> Bool { not @unsettled.is_empty() }
 
 // A name with a dot is a transfer's temporary file or a snapshot, and only root can read
 // lost+found.
@@ -50,7 +51,60 @@ pub fn Catalog.scan(edit self) {
     if entry is some(found) { entries[path] = found }
   }
 
+  @replace_entries(entries)
+}
+
+// Scans, and gives the files that have only just landed one chance to settle.
+pub fn Catalog.scan_patiently(edit self) {
+  @scan()
+  if @has_unsettled() and tasks.sleep(@source.settle) is :woke { @scan() }
+}
+
+// Forgets every file, after the top has failed with `error`.
+pub fn Catalog.lose_all(edit self, error: system.FsError) {
+  entry = Entry { finding: :stray(Stray { name: ".", reason: :unreadable(error) }), seen: none }
+  @replace_entries(Map.of_pairs([(".", entry)]))
+}
+
+fn Catalog.replace_entries(edit self, take entries: Map<Text, Entry>) {
+  @unsettled.clear()
+  for path, entry in entries {
+    if entry.finding.is_unsettled() { @unsettled.add(path) }
+  }
+
   @entries = entries
+}
+
+// Notes that something has happened to a file, so that the next scan or refresh reads it afresh.
+// Two changes within one tick of the disk's clock can leave the same stamp.
+pub fn Catalog.touch(edit self, path: Str) {
+  if edit @entries.get(path) is some(known) { known.seen = none }
+  @unsettled.add(path)
+}
+
+// Looks again at the unsettled files. Returns whether any finding changed.
+pub fn Catalog.refresh(edit self) -> Bool {
+  folder = io.Folder.open_to_read(@source.top)
+  var has_changed = false
+  for path in replace(edit @unsettled, Set()) {
+    entry = @reread(folder, path)
+    if entry?.finding != @entries.get(path)?.finding { has_changed = true }
+
+    if entry is some(found) {
+      if found.finding.is_unsettled() { @unsettled.add(path) }
+      @entries[path] = found
+    } else {
+      _ = @entries.swap_remove(path)
+    }
+  }
+
+  has_changed
+}
+
+fn Catalog.reread(self, folder: io.Folder, path: Str) -> Entry? {
+  read_entry(@source, folder, path, @entries.get(path)) catch e {
+    return entry_after_failure(path, e)
+  }
 }
 
 // Returns a file's entry, or adds what's in a folder to `pending`.

@@ -1,13 +1,14 @@
-// howfar report|unneeded ARCHIVE --database NAME --keep DURATION
+// howfar watch|report|unneeded ARCHIVE --database NAME --keep DURATION
 //
 // Exits with 0 if the promise is kept, 1 if it's broken, and 2 if the command couldn't do its job.
 import cli
 import io
+import sockets
 import system
-import tasks
 import ./catalog { Catalog, Source }
 import ./report
 import ./survey { Period, Promise, Survey }
+import ./watcher
 
 // Maps the moments that a folder of database backups and change segments can restore.
 data Options {
@@ -19,8 +20,17 @@ data Options {
 }
 
 type Command =
+  | watch(archive: cli.File, Watching)  // print the map, and then each change to it
   | report(archive: cli.File)  // print the map once, and exit with 1 if the promise is broken
   | unneeded(archive: cli.File, Listing)  // print the paths of the files that can be removed
+
+data Watching {
+  map: cli.File?,         // keep the whole map in this file while watching
+  rescan: Interval = 5m,  // how often to look at every file, for changes that Linux doesn't report
+}
+
+Watching is cli.Cli { map as "--map FILE", rescan as "--rescan DURATION" }
+type Interval = Duration where it > 0s
 
 data Listing {
   null: Bool,  // end each path with a NUL, for xargs -0
@@ -40,15 +50,9 @@ fn Options.source(self, archive: cli.File) -> Source {
   Source { top: archive.path(), database: @database, settle: @settle }
 }
 
-// Files that have only just landed get one chance to settle.
 fn survey_once(source: Source, promise: Promise) -> Survey {
   var found = Catalog.new(source)
-  found.scan()
-  if found.has_unsettled() {
-    _ = tasks.sleep(source.settle)
-    found.scan()
-  }
-
+  found.scan_patiently()
   Survey.of(found.findings(), promise, Clock.now())
 }
 
@@ -69,9 +73,29 @@ fn print_unneeded(found: Survey, top: Str, listing: Listing) -> u8 {
   0
 }
 
+fn watch(source: Source, promise: Promise, watching: Watching) -> u8 {
+  map = watching.map?.path()
+  if map is some(path) {
+    if io.is_within(path, source.top) {
+      return io.report(2, "howfar: the map can't be inside the archive")
+    }
+
+    // The watcher removes its map when it stops, which mustn't happen to a link or a device.
+    if io.stat_no_follow(path) is some(existing) and existing.kind is not :file {
+      return io.report(2, "howfar: the map has to be a regular file")
+    }
+  }
+
+  options = watcher.Options { source, promise, map, rescan: watching.rescan }
+  (_, received) = sockets.until_signal([:int, :term, :hup], 5s, () => watcher.run(options))
+  if received is some(signal) { Signals.exit_with_signal(signal) }
+  0
+}
+
 fn run(options: Options) -> u8 {
   promise = Promise { keep: options.keep, max_lag: options.max_lag else options.keep }
   match options.command {
+    :watch(archive, watching) => watch(options.source(archive), promise, watching)
     :report(archive) => {
       found = survey_once(options.source(archive), promise)
       io.with_stdout(add => add(report.full_report(found)))

@@ -1,6 +1,9 @@
 // These tests run the real main on a simulated machine. Its clock is decades past the samples'
 // times, so periods count back from the newest file.
-import server/scenarios { CommandResult, main_host, remove_file, run_command, write_file }
+import server/scenarios {
+  CommandResult, HostProcess, becomes_true, main_host, read_file, remove_file, run_command,
+  start_command, write_file,
+}
 import ./archive { File }
 import ./samples { backup, contents, place, segment, segments, short, with_times }
 
@@ -110,5 +113,79 @@ test "nothing is unneeded while a file can't be read" with scenarios {
     refused = run_command("unneeded top {options}")
     expect refused.exit_code == 2 and refused.stdout == ""
     expect report_without_time().ends_with("unreadable: s1-4: access is denied\n")
+  })
+}
+
+// Starts a watcher, and waits for its first report.
+fn start_watching(extra: Str = "") -> HostProcess {
+  process = start_command("watch top --map map {options} {extra}")
+  expect becomes_true(5s, () => process.stdout().contains("promise: "))
+  process
+}
+
+// Returns what the watcher prints in the ten seconds after `change`, without the "as of" lines.
+fn news_after(process: HostProcess, change: fn()) -> Text {
+  start = process.stdout().size
+  change()
+  scenarios.wait(10s)
+  short(process.stdout()[start..].lines().filter(line => not line.starts_with("as of")).join("\n"))
+}
+
+fn saved_map() -> Text { read_file("map") else panic("there's no map") }
+
+test "the watcher reports a loss, names the segment, and reports its return" with scenarios {
+  with_archive(() => {
+    process = start_watching()
+    expect saved_map() == process.stdout()
+    expect news_after(process, () => remove_file("top/s2-4")) == """
+      lost: branch 2, 00:40 to 01:00
+      missing: segment 2/4
+      branch 2 after 1/3 (current): tip 2/5 at 01:00, NOT recoverable
+      promise: BROKEN, no backup leads to the current tip
+      keep: b1-1
+      keep: s1-1
+      keep: s1-2
+      """
+    expect saved_map().contains("missing: segment 2/4")
+    returned = news_after(process, () => land(segment(2, 4, place(1, 3))))
+    expect returned.starts_with("gained: branch 2, 00:40 to 01:00\n")
+    expect returned.contains("promise: kept")
+  })
+}
+
+test "a replaced file leaves the map until it settles, but raises no alarm" with scenarios {
+  with_archive(() => {
+    process = start_watching()
+    printed = news_after(process, () => {
+      land(segment(1, 3))
+      expect becomes_true(1s, () => saved_map().contains("BROKEN"))
+    })
+
+    expect printed == "" and saved_map().contains("promise: kept")
+  })
+}
+
+test "the promise breaks as time passes with no new segment" with scenarios {
+  with_archive(() => {
+    process = start_watching("--max-lag 3m --rescan 1m")
+    expect news_after(process, () => scenarios.wait(4m))
+      == "promise: BROKEN, the current tip is too old"
+  })
+}
+
+test "a watcher that's stopped takes its map with it" with scenarios {
+  with_archive(() => {
+    process = start_watching()
+    process.signal(:term)
+    expect process.wait_for_exit(1s) == 143 and process.stderr() == "" and read_file("map") is none
+  })
+}
+
+test "a watcher refuses a missing archive, or a map that would do harm" with scenarios {
+  with_archive(() => {
+    expect run_command("watch nowhere {options}").exit_code == 2
+    expect run_command("watch top --map top/b1-3 {options}").exit_code == 2
+    expect run_command("watch top --map /dev/null {options}").exit_code == 2
+    expect read_file("top/b1-3") == contents(backup(1, 3))
   })
 }

@@ -8,7 +8,7 @@ import ./survey { Survey }
 import ./tips { Tip }
 
 pub fn full_report(found: Survey) -> Text {
-  var lines: List<Text> = ["as of: {moment_text(found.at)}", promise_line(found)]
+  var lines: List<Text> = [time_line(found), promise_line(found)]
   lines.append(branch_lines(found))
   lines.append(found.spans.map(span => span_line("recoverable", span)))
   lines.append(found.missing.map(run => "missing: {run}"))
@@ -23,7 +23,9 @@ pub fn as_text(lines: [Text]) -> Text {
   lines.map(line => printf.replace_control_chars(line) + "\n").join("")
 }
 
-pub fn moment_text(moment: Moment) -> Text { time.format(moment).replace(".000Z", "Z") }
+pub fn time_line(found: Survey) -> Text { "as of: {moment_text(found.at)}" }
+
+fn moment_text(moment: Moment) -> Text { time.format(moment).replace(".000Z", "Z") }
 
 pub fn promise_line(found: Survey) -> Text {
   match found.verdict {

@@ -1,0 +1,181 @@
+// The loop that keeps the map up to date as files land, change and go.
+import file_watch { TreeWatch }
+import io
+import system
+import tasks
+import unix
+import ./catalog { Catalog, Source }
+import ./news
+import ./report
+import ./survey { Promise, Survey }
+
+pub data Options { source: Source, promise: Promise, map: Path?, rescan: Duration }
+
+// Changes are gathered for this long, and unsettled files are looked at this often.
+const tick = 200ms
+
+// How often to try again while the archive can't be watched.
+const retry_interval = 5s
+
+type Watcher {
+  options: Options,
+  found: Catalog,
+  // This is none while the archive can't be watched.
+  tree: TreeWatch?,
+  rescan_at: MonotonicTime,
+  latest: Survey,
+  // The survey that the output has described so far.
+  told: Survey,
+  // If bad news is being held back, this is when it has to be told.
+  tell_at: MonotonicTime? = none,
+}
+
+// How much has to be looked at. Each case includes those before it.
+type Scope = touched_files | whole_tree | new_watch
+
+// Watches until the task is canceled. Fails if it can't start, or can't print.
+pub fn run(options: Options) {
+  watch_forever(options) catch e {
+    remove_map(options.map)
+
+    // Canceling the task also makes its file calls fail, which isn't worth reporting.
+    if tasks.is_canceled() { return }
+    fail e
+  }
+
+  remove_map(options.map)
+}
+
+fn watch_forever(options: Options) {
+  // The watch begins before the scan, so that no change can fall between the two.
+  tree = watch_tree(options.source.top)
+  var found = Catalog.new(options.source)
+  found.scan_patiently()
+  first = Survey.of(found.findings(), options.promise, Clock.now())
+  save_map(options.map, first)
+  io.write_stdout(report.full_report(first))
+
+  rescan_at = Clock.monotonic() + options.rescan
+  var watcher = Watcher { options, found, tree, rescan_at, latest: first, told: first }
+  loop {
+    scope = watcher.wait_for_changes()
+    has_changed = watcher.look(scope)
+
+    // A look that was cut short says nothing about the archive.
+    if tasks.is_canceled() { return }
+    if has_changed { watcher.update_map() }
+    if has_changed or watcher.is_news_overdue() { watcher.tell() }
+  }
+}
+
+fn watch_tree(top: Path) -> TreeWatch { file_watch.watch_tree_filtered(top, [], is_skipped) }
+
+fn is_skipped(path: [u8], _is_folder: Bool) -> Bool {
+  catalog.is_hidden(system.decode_file_name(path))
+}
+
+fn Watcher.wait_for_changes(edit self) -> Scope {
+  var scope = Scope.touched_files, deadline = @rescan_at
+  if @found.has_unsettled() or @tell_at is not none { deadline = Clock.monotonic() + tick }
+  while Clock.monotonic() < deadline and not tasks.is_canceled() {
+    changes = @next_changes(deadline - Clock.monotonic()) catch _ {
+      // The look that follows reports the failure, if it lasts.
+      _ = tasks.sleep(tick)
+      return :new_watch
+    }
+
+    for change in changes {
+      if change.kind is :watch_ended {
+        scope = :new_watch
+      } else if change.is_folder or change.kind is :events_lost | :unreadable {
+        if scope is :touched_files { scope = :whole_tree }
+      } else {
+        @found.touch(system.decode_file_name(change.name))
+      }
+    }
+
+    deadline = min(deadline, Clock.monotonic() + tick)
+  }
+
+  if Clock.monotonic() >= @rescan_at { :new_watch } else { scope }
+}
+
+fn Watcher.next_changes(edit self, wait: Duration) -> List<unix.Change> {
+  if edit @tree is some(tree) {
+    return tasks.limit_waits(wait, () => tree.next_skipping(is_skipped)) else []
+  }
+
+  _ = tasks.sleep(wait)
+  []
+}
+
+// Brings the catalog up to date. Returns whether the survey may have changed.
+fn Watcher.look(edit self, scope: Scope) -> Bool {
+  if scope is :new_watch { @watch_afresh() }
+  {
+    if scope is :touched_files { return @found.has_unsettled() and @found.refresh() }
+    @found.scan()
+  } catch e {
+    @found.lose_all(e.reason)
+    @tree = none
+  }
+
+  if @tree is none {
+    @rescan_at = Clock.monotonic() + min(retry_interval, @options.rescan)
+  } else if scope is :new_watch {
+    @rescan_at = Clock.monotonic() + @options.rescan
+  }
+
+  true
+}
+
+// Linux doesn't say when a disk is mounted in the tree, or when the top's path starts to lead
+// somewhere else, and the old watch would miss what happened there.
+fn Watcher.watch_afresh(edit self) {
+  was_watching = @tree is not none
+  @tree = none
+  @tree = watch_tree(@options.source.top) catch e {
+    if was_watching and not tasks.is_canceled() { Log.line("howfar: can't watch for now: {e}") }
+    return
+  }
+}
+
+fn Watcher.update_map(edit self) {
+  @latest = Survey.of(@found.findings(), @options.promise, Clock.now())
+  save_map(@options.map, @latest) catch e {
+    if not tasks.is_canceled() { Log.line("howfar: can't save the map: {e}") }
+
+    // A full disk mustn't stop the warnings, or leave a map that promises too much.
+    remove_map(@options.map)
+  }
+}
+
+fn Watcher.is_news_overdue(self) -> Bool { @tell_at is some(time) and Clock.monotonic() >= time }
+
+// A file that's replaced or moved doesn't count until it has settled again. So bad news waits long
+// enough for that, and is dropped if it's no longer true.
+fn Watcher.tell(edit self) {
+  update = news.between(@told, @latest)
+  if update.is_bad {
+    if @tell_at is none { @tell_at = Clock.monotonic() + @options.source.settle * 2 }
+    if not @is_news_overdue() { return }
+  }
+
+  @tell_at = none
+  @told = @latest
+  if update.lines.is_empty() { return }
+  io.write_stdout(report.as_text([report.time_line(@latest)] + update.lines))
+}
+
+// The map can be made again, so it needn't survive a power cut.
+fn save_map(map: Path?, found: Survey) {
+  if map is some(path) { io.save(path, report.full_report(found), durable: false) }
+}
+
+// A map that nobody keeps up to date would go on calling moments recoverable.
+fn remove_map(map: Path?) {
+  path = map else return
+  as_cleanup(() => {
+    io.remove(path, durable: false) catch e { Log.line("howfar: can't remove the map: {e}") }
+  })
+}
