@@ -1,20 +1,7 @@
 #!/bin/sh
 # Tests the built program, $PROGRAM, on real files. It runs in an empty folder.
 set -eu
-
-mkdir top
-now=$(date +%s)
-stamp() { date -u -d "@$((now + ($1 - 60) * 60))" +%FT%TZ; }
-
-# segment NUMBER, backup NUMBER: segment N runs from minute 10 N for ten minutes, and now is 60.
-segment() {
-  printf 'HFB1 segment database=shop segment=1/%s from=%s to=%s size=4\nbody' \
-    "$1" "$(stamp $(($1 * 10)))" "$(stamp $(($1 * 10 + 10)))"
-}
-backup() {
-  printf 'HFB1 backup database=shop segment=1/%s at=%s size=4\nbody' "$1" "$(stamp $(($1 * 10 + 5)))"
-}
-howfar() { "$PROGRAM" --database shop --keep 20m --settle 200ms "$@"; }
+. "$(dirname "$0")/helpers.sh"
 
 # expect_report CODE TEXT
 expect_report() {
@@ -26,9 +13,7 @@ expect_report() {
   fi
 }
 
-for n in 0 1 2 3 4 5; do segment $n > top/s$n; done
-backup 1 > top/b1
-backup 3 > top/b3
+make_archive
 expect_report 0 "safe back to $(stamp 15) from b1"
 
 # A pipe doesn't hang the scan, and a link isn't followed.

@@ -1,0 +1,39 @@
+#!/bin/sh
+# Runs each command on an archive with a segment each minute, a backup each day and a failover each
+# week. Set SEGMENTS=525600 for a whole year.
+set -eu
+. "$(dirname "$0")/helpers.sh"
+
+count=${SEGMENTS:-60000}
+options='--database shop --keep 7d --settle 200ms'
+python3 - "$count" <<'END'
+import os, sys, time
+
+count = int(sys.argv[1])
+start = time.time() - count * 60
+def stamp(minute): return time.strftime("%Y-%m-%dT%H:%M:%SZ", time.gmtime(start + minute * 60))
+def write(path, line):
+    with open(path, "w") as file: file.write(f"HFB1 {line} database=shop size=0\n")
+
+os.mkdir("top")
+for n in range(count):
+    week = n // 10080
+    place = f"segment={week + 1}/{n}" + (f" parent={week}/{week * 10080 - 1}" if week else "")
+    write(f"top/s{n}", f"segment {place} from={stamp(n)} to={stamp(n + 1)}")
+    if n % 1440 == 0: write(f"top/b{n}", f"backup {place} at={stamp(n)}")
+END
+
+howfar report top > out
+grep -q '(current).* from b0$' out
+start_watcher
+
+# The newest backup before the period is the oldest that stays.
+base=$(((count - 10080) / 1440 * 1440))
+howfar unneeded top --null | xargs -0 rm --
+wait_for news "from b$base"
+test "$(ls top | grep -c '^s')" = $((count - base))
+if grep -q '^lost' news; then echo 'cleaning was reported as a loss'; exit 1; fi
+
+rm top/s$((count - 2))
+wait_for news "missing: segment $(((count - 2) / 10080 + 1))/$((count - 2))"
+stop_watcher
