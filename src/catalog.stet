@@ -122,6 +122,10 @@ fn list_paths(folder: io.Folder, path: Str) -> List<Text> {
 }
 
 fn read_entry(source: Source, folder: io.Folder, path: Str, known: read Entry?) -> Entry {
+  // The calls below never wait, so without this a signal wouldn't be noticed until a long scan
+  // ended.
+  if not tasks.yield_now() { fail folder.error(path, :canceled) }
+
   file = folder.open(path)
   stamp = stamp_of(file)
   var quiet_at = Clock.monotonic() + time_until_quiet(stamp, source.settle)

@@ -27,8 +27,8 @@ howfar report top > out
 grep -q '(current).* from b0$' out
 start_watcher
 
-# The newest backup before the period is the oldest that stays.
-base=$(((count - 10080) / 1440 * 1440))
+# The oldest segment of the period is the one that ends just as it starts.
+base=$(((count - 10081) / 1440 * 1440))
 howfar unneeded top --null | xargs -0 rm --
 wait_for news "from b$base"
 test "$(ls top | grep -c '^s')" = $((count - base))
