@@ -4,12 +4,30 @@
 - **What is in a header?** SPEC.md names no format, so README.md defines one: a line of text. A service with another format needs another `src/header.stet`.
 - **What makes a backup complete?** Only the header is read, so a file is complete if it has settled and is as long as its header says. Damage inside the body isn't noticed, and nor is a file that was given its full length and then abandoned.
 - **Does the promise cover a branch that a failover left behind?** We took the safe side for each use. Its moments are kept for the whole period, but only the current branch's history decides whether the promise counts as kept.
+- **Should a loss be remembered across a restart?** It isn't. If the newest files go while nothing is watching, they leave no gap, and only `--max-lag` notices.
 
 ## Rules that must always hold
 1. A moment is called recoverable only if a complete backup and an unbroken chain of segments lead to it.
 2. A segment past a branch point never fills a gap on the other branch.
 3. If I remove everything that's listed as unneeded, I can still restore every moment of the promised period that I could restore before.
-4. A file that's still being written, is cut short or is contradicted by another is never relied on, and never listed as unneeded.
+4. A file that's still being written or is cut short, or a segment that another contradicts, is never relied on, and never listed as unneeded.
 5. When coverage is lost I'm told, and told which segment to look for.
 6. Once the folder is quiet, the watcher's map is what a fresh look would give, whatever happened on the way.
 7. The program never changes or removes anything in the archive.
+
+## Other rules
+- The current branch is the highest-numbered one with a settled file.
+- A damaged file can be a branch's tip, which then isn't recoverable. A backup that lands before its own segment leaves the tip at the segment before.
+- Copies of a segment with the same header all count. If their headers differ, none does.
+- Cleaning counts the period back from the newest recoverable moment that isn't in the future, or from the current tip if that's older. So a stalled archive or a wrong clock doesn't empty it, and nothing is unneeded while nothing is recoverable.
+- Each line of history keeps its newest backup from before the period, and that backup's copies.
+- The files on the far side of a gap stay, in case the missing segment turns up. If a whole branch is missing, all the files of lower branches stay.
+- Gaps that the period doesn't depend on aren't named, and nor is anything before the oldest file.
+- Files with no valid header, other databases' files, links and pipes are ignored, and never listed as unneeded. Links aren't followed.
+- Names that start with a dot, and lost+found, are passed over without a word.
+- `unneeded` prints nothing and exits with 2 if anything is unreadable, or if a path has a newline and there's no `--null`.
+- The first look waits once, for `--settle`, if any file is unsettled.
+- The map file changes at once. Bad news is printed after twice `--settle`, and only if it's still true, so replacing or moving a file raises no alarm.
+- The passing of time, and changes that Linux doesn't report (as on NFS), are noticed at the next `--rescan`.
+- If the archive goes away, the watcher reports it all as lost and keeps trying. If it runs out of inotify watches, it scans every 5 s. Either of those at the start is an error.
+- The map file is removed when the watcher stops, or when it can't be saved. After SIGKILL, or while nobody reads the watcher's output, only its `as of` line shows that it's stale.
