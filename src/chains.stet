@@ -54,12 +54,7 @@ pub fn oldest_backups(stored: Archive) -> List<Size?> {
   claim are_oldest_backups(stored.files, result)
 
   var oldest = List<Size?>()
-  for index in 0..stored.files.size {
-    invariant oldest.size == index
-    invariant every i in 0..index { is_oldest_backup(stored.files, oldest[i], i) }
-
-    oldest.push(oldest_backup(stored, oldest, index))
-  }
+  for index in 0..stored.files.size { oldest.push(oldest_backup(stored, oldest, index)) }
 
   oldest
 }

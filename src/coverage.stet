@@ -97,7 +97,6 @@ fn uncovered_parts(span: Span, spans: [Span]) -> List<Span> {
   var parts = List<Span>(), rest = span
   first = spans.partition_point(other => (other.branch, other.to) < (span.branch, span.from))
   for other in spans[first..] {
-    invariant rest.branch == span.branch and rest.to == span.to
     invariant every moment: Moment {
       if span.from <= moment < rest.from {
         covers(spans, span.branch, moment) or covers(parts, span.branch, moment)

@@ -11,7 +11,6 @@ pub fn needed_files(stored: Archive, cutoff: Moment) -> List<Bool> {
 
   var needed = stored.files.map(file => file.header.to >= cutoff)
   for index in reverse 0..stored.files.size {
-    invariant needed.size == stored.files.size
     invariant every i, file in stored.files {
       if file.header.to >= cutoff { needed[i] }
     }
@@ -172,14 +171,11 @@ proof fn chain_survives(
 
   decreases restoring.max_chain_size(files[last])
 
-  if first == last {
-    prove has_chain(files, removed, first, last)
-    return
-  }
+  if first == last { return }
 
   indexes = range_list(0, files.size)
   if indexes.first_where(i => needed[i] and is_base(files[i], files[last], cutoff)) is some(base) {
-    prove has_chain(files, removed, base, base)
+    // That backup is a chain's start by itself, so the rest of the old chain doesn't matter.
     prove has_chain(files, removed, base, last)
     return
   }
@@ -187,8 +183,5 @@ proof fn chain_survives(
   if indexes.first_where(i => can_follow(files[i], files[last]) and has_chain(files, [], first, i))
       is some(before) {
     chain_survives(files, needed, removed, cutoff, first, before, moment)
-    prove every start in 0..files.size {
-      if has_chain(files, removed, start, before) { has_chain(files, removed, start, last) }
-    }
   }
 }

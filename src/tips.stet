@@ -105,10 +105,7 @@ proof fn chain_has_no_hole(files: [File], first: Int, last: Int, moment: Moment)
   claim is_restorable_before(files, last, moment)
   decreases restoring.max_chain_size(files[last])
 
-  if files[last].header.from <= moment {
-    prove can_restore(files, [], last, moment)
-    return
-  }
+  if files[last].header.from <= moment { return }
 
   links = range_list(0, files.size).filter(i => can_follow(files[i], files[last]))
   if links.first_where(i => has_chain(files, [], first, i)) is some(before) {
