@@ -30,13 +30,20 @@ pub spec fn is_in_order(a: File, b: File) -> Bool {
   if a.place() == b.place() { a.is_backup() or b.is_segment() } else { a.place() < b.place() }
 }
 
-spec fn contradicts(a: File, b: File) -> Bool {
+pub spec fn contradicts(a: File, b: File) -> Bool {
   a.is_sound_segment() and b.is_sound_segment() and a.place() == b.place() and a.header != b.header
 }
 
 pub fn Archive.of(found: [File]) -> Archive {
+  // A file is relied on exactly if it was found sound and nothing contradicts it.
   claim every file in result.files {
-    if file.is_sound() { found.has(file) }
+    if file.is_sound() {
+      found.has(file) and not found.any(other => contradicts(file, other))
+    }
+  }
+
+  claim every file in found {
+    result.files.has(file) or found.any(other => contradicts(file, other))
   }
 
   disputed = disputed_places(found)
@@ -56,11 +63,27 @@ fn disputed_places(files: [File]) -> Set<Place> {
     }
   }
 
+  claim every file in files {
+    if file.is_sound_segment() and result.has(file.place()) {
+      files.any(other => contradicts(file, other))
+    }
+  }
+
   var first_headers = Map<Place, Header>(), disputed = Set<Place>()
   for at, file in files {
     invariant every seen in files[..at] {
       if seen.is_sound_segment() {
         disputed.has(seen.place()) or first_headers.get(seen.place()) == seen.header
+      }
+    }
+
+    invariant every place, first in first_headers {
+      files.any(seen => seen.is_sound_segment() and seen.place() == place and seen.header == first)
+    }
+
+    invariant every any_file in files {
+      if any_file.is_sound_segment() and disputed.has(any_file.place()) {
+        files.any(other => contradicts(any_file, other))
       }
     }
 

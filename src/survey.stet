@@ -66,6 +66,14 @@ pub fn Survey.of(found: [Finding], promise: Promise, now: Moment) -> Survey {
     if file.is_sound() { found.has(:file(file)) }
   }
 
+  claim every each in found {
+    match each {
+      :stray(stray) => result.strays.has(stray)
+      :file(file) => result.stored.files.has(file)
+        or found.any(other => other is :file(rival) and archive.contradicts(file, rival))
+    }
+  }
+
   stored = Archive.of(found.filter_map(each => if each is :file(file) { file } else { none }))
   strays = found.filter_map(each => if each is :stray(stray) { stray } else { none })
   oldest = chains.oldest_backups(stored)
