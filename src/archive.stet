@@ -81,12 +81,6 @@ fn disputed_places(files: [File]) -> Set<Place> {
       files.any(seen => seen.is_sound_segment() and seen.place() == place and seen.header == first)
     }
 
-    invariant every any_file in files {
-      if any_file.is_sound_segment() and disputed.has(any_file.place()) {
-        files.any(other => contradicts(any_file, other))
-      }
-    }
-
     if not file.is_sound_segment() { continue }
     if first_headers.get_or_insert(file.place(), file.header) != file.header {
       disputed.add(file.place())

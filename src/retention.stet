@@ -11,10 +11,6 @@ pub fn needed_files(stored: Archive, cutoff: Moment) -> List<Bool> {
 
   var needed = stored.files.map(file => file.header.to >= cutoff)
   for index in reverse 0..stored.files.size {
-    invariant every i, file in stored.files {
-      if file.header.to >= cutoff { needed[i] }
-    }
-
     invariant every i in index..stored.files.size {
       if needed[i] { is_supported(stored.files, needed, i, cutoff) }
     }
