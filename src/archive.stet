@@ -109,5 +109,18 @@ pub fn Archive.files_at(self, place: Place) -> [File] {
 }
 
 pub fn Archive.has_sound_segment(self, place: Place) -> Bool {
+  claim result == has_sound_segment_at(@files, place)
+
   @files_at(place).last_where(file => file.is_sound_segment()) is not none
+}
+
+pub spec fn has_sound_segment_at(files: [File], place: Place) -> Bool {
+  any file in files { file.is_sound_segment() and file.place() == place }
+}
+
+pub fn indexes(start: Size, end: Size) -> List<Size> {
+  claim every i in result { start <= i < end }
+  claim every i in start..end { result.has(i) }
+
+  List.filled_by(end - start, i => start + i)
 }

@@ -1,5 +1,5 @@
 // Looks across a break in a chain, to find what's missing and which files lie on the far side.
-import ./archive { Archive, File }
+import ./archive { Archive, File, indexes }
 import ./chains
 import ./header { Header, Number, Place }
 
@@ -94,10 +94,4 @@ fn origin(witness: Header?, place: Place) -> Origin {
   if header.place.branch != place.branch { return :unknown }
   fork = header.parent else return :first_branch
   if fork.number < place.number { :after(fork) } else { :unknown }
-}
-
-fn indexes(start: Size, end: Size) -> List<Size> {
-  claim every i in result { start <= i < end }
-
-  List.filled_by(end - start, i => start + i)
 }

@@ -144,6 +144,12 @@ test "cleaning costs no moment of the period, even one that a lost segment would
   start = history.now() - keep
   removed = history.survey(keep).unneeded_names()
   expect history.with_fate(removed, :lost).recoverable(start) == history.recoverable(start)
+  expect_cleaning_allows_for_repairs(history, keep)
+}
+
+fn expect_cleaning_allows_for_repairs(history: History, keep: Keep) {
+  start = history.now() - keep
+  removed = history.survey(keep).unneeded_names()
 
   // A segment that's later than every file there is can't be foreseen.
   held = history.files().filter(file => file.header.to >= minute(start))
@@ -155,6 +161,18 @@ test "cleaning costs no moment of the period, even one that a lost segment would
       expect cleaned.can_restore(branch, moment) == found.can_restore(branch, moment)
     }
   }
+}
+
+// Generated histories seldom have several mishaps next to each other.
+test "that holds for each mix of mishaps around one failover" {
+  history = history_of([
+    :write_with_backup(each(:stored, :lost), each(:stored, :lost)),
+    :write_with_backup(each(:stored, :lost, :cut_short), each(:stored, :lost)),
+    :write(each(:stored, :lost, :cut_short)),
+    :fail_over(each(1, 2), each(:stored, :lost, :cut_short)),
+    :write_with_backup(each(:stored, :cut_short), :stored),
+  ])
+  for keep in [0, 7, 13, 23] { expect_cleaning_allows_for_repairs(history, keep) }
 }
 
 test "after cleaning, nothing more is unneeded, and the verdict stands" (

@@ -8,11 +8,18 @@ import ./restoring { can_follow, can_restore, has_chain }
 // missing segments turned up. Segments can land out of order, and a lost one may be found again.
 pub fn needed_files(stored: Archive, cutoff: Moment) -> List<Bool> {
   claim is_enough(stored.files, result, cutoff)
+  claim every i, file in stored.files {
+    if may_become_base(stored.files, file, cutoff) { result[i] }
+  }
 
   var needed = stored.files.map(file => file.header.to >= cutoff)
   for index in reverse 0..stored.files.size {
     invariant every i in index..stored.files.size {
       if needed[i] { is_supported(stored.files, needed, i, cutoff) }
+    }
+
+    invariant every i in index..stored.files.size {
+      if needed[i] { has_its_backups(stored.files, needed, i) }
     }
 
     if needed[index] { mark(edit needed, supports(stored, index, cutoff)) }
@@ -37,15 +44,22 @@ fn supports(stored: Archive, index: Size, cutoff: Moment) -> List<Size> {
       if can_follow(file, stored.files[index]) { result.has(i) }
     }
 
+  claim every i in 0..index {
+    if awaits_same_segment(stored.files, i, index) { result.has(i) }
+  }
+
   links = chains.links_to(stored, index)
   if base_moment(stored, index, cutoff) is some(taken) {
     // Copies of the backup stay too, since someone made them on purpose.
     return links.filter(i => stored.files[i].is_backup() and stored.files[i].header.to == taken)
   }
 
-  gap = gaps.gap_before(stored, index) else return links
-  (first_here, _) = stored.range_at(stored.files[index].place())
-  links + gap.far_side + List.filled_by(index - first_here, i => first_here + i)
+  place = stored.files[index].place()
+  earlier_here = archive.indexes(stored.range_at(place).0, index)
+  if gaps.gap_before(stored, index) is some(gap) { return links + gap.far_side + earlier_here }
+
+  // Until this place has a sound segment, any of its backups may be the one to replay that on.
+  if stored.has_sound_segment(place) { links } else { earlier_here }
 }
 
 // Returns the moment of the newest backup, no later than `cutoff`, that the segment at `index` can
@@ -69,6 +83,7 @@ pub fn unneeded_files(stored: Archive, needed: [Bool], cutoff: Moment) -> List<S
   proved require is_enough(stored.files, needed, cutoff)
 
   claim keeps_period_whole(stored.files, result, cutoff)
+  claim every i, file in stored.files { result.has(i) == (file.is_sound() and not needed[i]) }
   claim every i in result {
     i < stored.files.size and stored.files[i].is_sound() and stored.files[i].header.to < cutoff
   }
@@ -118,6 +133,26 @@ spec fn is_supported(files: [File], needed: [Bool], index: Int, cutoff: Moment) 
     or every i, file in files {
       if can_follow(file, files[index]) { needed[i] }
     }
+}
+
+// Whether `file` is a backup whose own segment is in the period, but is still landing or damaged.
+pub spec fn may_become_base(files: [File], file: File, cutoff: Moment) -> Bool {
+  file.is_backup()
+    and not archive.has_sound_segment_at(files, file.place())
+    and any other in files {
+      other.is_segment() and other.place() == file.place() and other.header.to >= cutoff
+    }
+}
+
+// If the file's place has no sound segment yet, the backups before it there are needed.
+spec fn has_its_backups(files: [File], needed: [Bool], index: Int) -> Bool {
+  every i in 0..index {
+    if awaits_same_segment(files, i, index) { needed[i] }
+  }
+}
+
+spec fn awaits_same_segment(files: [File], a: Int, b: Int) -> Bool {
+  files[a].place() == files[b].place() and not archive.has_sound_segment_at(files, files[a].place())
 }
 
 spec fn is_base(file: File, segment: File, cutoff: Moment) -> Bool {

@@ -40,6 +40,16 @@ test "a file that's still landing keeps what it will need" {
   expect unneeded(trunk() + [landing], 65) == "s1-0 b1-1 s1-1 s1-2"
 }
 
+test "the oldest backup stays while its own segment is landing, damaged or still to come" {
+  other_branch = [backup(2, 3, place(1, 2))] + segments(2, [3, 4], place(1, 2))
+  waiting = each(
+    File { ..segment(1, 3), flaw: :unsettled },
+    File { ..segment(1, 3), flaw: :wrong_size(0) },
+    File { ..with_times(backup(1, 3), 39, 39), name: "later" },
+  )
+  expect unneeded([backup(1, 3), waiting] + other_branch, 38) == ""
+}
+
 test "a backup past a branch point doesn't replace the one that the new branch needs" {
   files = trunk() + segments(2, [3, 4, 5, 6, 7], place(1, 2))
   expect unneeded(files, 55) == "s1-0"

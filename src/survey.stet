@@ -46,6 +46,9 @@ pub type Survey {
   claim @cutoff <= @at - @promise.keep
   claim retention.keeps_period_whole(@stored.files, @unneeded, @cutoff)
   claim every i in @unneeded { i < @stored.files.size and @stored.files[i].is_sound() }
+  claim every i in @unneeded {
+    not retention.may_become_base(@stored.files, @stored.files[i], @cutoff)
+  }
   claim if @strays.any(stray => stray.reason is :unreadable(_)) { @unneeded.is_empty() }
   claim if @verdict is :kept {
     @tips.last() is some(tip) and reaches_back(@stored.files, tip, @at - @promise.keep)
