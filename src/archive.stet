@@ -14,6 +14,7 @@ pub fn File.place(self) -> Place { @header.place }
 pub fn File.is_backup(self) -> Bool { @header.kind is :backup }
 pub fn File.is_segment(self) -> Bool { @header.kind is :segment }
 pub fn File.is_sound(self) -> Bool { @flaw is none }
+pub fn File.is_settled(self) -> Bool { @flaw is not some(:unsettled) }
 pub fn File.is_sound_segment(self) -> Bool { @is_sound() and @is_segment() }
 
 pub type Archive { pub readonly files: List<File> }

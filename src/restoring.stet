@@ -33,6 +33,13 @@ pub spec fn max_chain_size(last: File) -> Int {
   if last.header.kind is :backup { 1 } else { last.header.place.number + 2 }
 }
 
+// Whether a chain leads from some backup to the file at `last`.
+pub spec fn is_reached(files: [File], last: Int) -> Bool {
+  any first in 0..files.size {
+    files[first].is_backup() and has_chain(files, [], first, last)
+  }
+}
+
 // Whether the file at `last` holds `moment`, and a chain leads there from a backup that's no later.
 pub spec fn can_restore(files: [File], removed: [Size], last: Int, moment: Moment) -> Bool {
   0 <= last < files.size

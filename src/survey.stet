@@ -43,6 +43,7 @@ pub type Survey {
     }
   }
   claim every tip in @tips { tips.is_safe_back_to_backup(@stored.files, tip) }
+  claim tips.are_tips(@stored.files, @tips)
   claim @cutoff <= @at - @promise.keep
   claim retention.keeps_period_whole(@stored.files, @unneeded, @cutoff)
   claim every i in @unneeded { i < @stored.files.size and @stored.files[i].is_sound() }
