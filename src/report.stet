@@ -28,6 +28,12 @@ pub fn time_line(found: Survey) -> Text { "as of: {moment_text(found.at)}" }
 fn moment_text(moment: Moment) -> Text { time.format(moment).replace(".000Z", "Z") }
 
 pub fn promise_line(found: Survey) -> Text {
+  claim if found.verdict is :kept {
+    result == "promise: kept"
+  } else {
+    result.starts_with("promise: BROKEN")
+  }
+
   match found.verdict {
     :kept => "promise: kept"
     :no_files => "promise: BROKEN, there are no backups or segments"

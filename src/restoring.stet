@@ -40,6 +40,29 @@ pub spec fn is_reached(files: [File], last: Int) -> Bool {
   }
 }
 
+// Whether a chain leads there from a backup that's no later than `start`.
+pub spec fn is_reached_from(files: [File], start: Moment, last: Int) -> Bool {
+  any first in 0..files.size {
+    files[first].is_backup()
+      and files[first].header.to <= start
+      and has_chain(files, [], first, last)
+  }
+}
+
+// A sound copy of a segment is as good as the original.
+pub proof fn copy_is_reached(files: [File], start: Moment, original: Size, twin: Size) {
+  require original < files.size and twin < files.size and files[original].is_segment()
+  require files[twin].is_sound() and files[twin].header == files[original].header
+  require is_reached_from(files, start, original)
+  claim is_reached_from(files, start, twin)
+
+  prove every first in 0..files.size {
+    if files[first].is_backup() and has_chain(files, [], first, original) {
+      has_chain(files, [], first, twin)
+    }
+  }
+}
+
 // Whether the file at `last` holds `moment`, and a chain leads there from a backup that's no later.
 pub spec fn can_restore(files: [File], removed: [Size], last: Int, moment: Moment) -> Bool {
   0 <= last < files.size

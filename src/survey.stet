@@ -4,7 +4,7 @@ import ./chains
 import ./coverage { Span }
 import ./findings { Finding, Stray }
 import ./gaps { Run }
-import ./restoring { can_restore }
+import ./restoring { can_restore, is_reached, is_reached_from }
 import ./retention
 import ./tips { Tip }
 
@@ -51,9 +51,63 @@ pub type Survey {
     not retention.may_become_base(@stored.files, @stored.files[i], @cutoff)
   }
   claim if @strays.any(stray => stray.reason is :unreadable(_)) { @unneeded.is_empty() }
+  claim is_right_verdict(@stored.files, @tips.last(), @promise, @at, @verdict)
+  // If the promise is called kept, the period has begun by the tip, and has no hole up to there.
   claim if @verdict is :kept {
-    @tips.last() is some(tip) and reaches_back(@stored.files, tip, @at - @promise.keep)
+    @tips.last() is some(tip)
+      and reaches_back(@stored.files, tip, @at - @promise.keep)
+      and @stored.files[tip.file].header.to >= @at - @promise.keep
+      and @stored.files[tip.file].header.to >= @at - @promise.max_lag
+      and is_current_branch(@stored.files, tip.branch)
   }
+
+// A promise that holds is called kept. This names no tip, so a wrong choice of one can't excuse it.
+pub proof fn promise_that_holds_is_kept(found: Survey, branch: Int, last: Size) {
+  require last < found.stored.files.size
+  require is_current_branch(found.stored.files, branch)
+  require tips.ends_branch(found.stored.files, branch, found.stored.files[last])
+  require is_recent(found.stored.files[last], found.promise, found.at)
+  require is_reached_from(found.stored.files, found.at - found.promise.keep, last)
+  claim found.verdict is :kept
+
+  files = found.stored.files
+  prove any tip in found.tips { tip.branch == branch }
+  if found.tips.last() is some(tip) {
+    prove tips.is_tip(files, tip)
+    prove tip.branch == branch
+    prove is_reached(files, last)
+    prove files[tip.file].is_sound() and files[tip.file].header == files[last].header
+    restoring.copy_is_reached(files, found.at - found.promise.keep, last, tip.file)
+  }
+}
+
+pub spec fn is_current_branch(files: [File], branch: Int) -> Bool {
+  (any file in files { tips.is_settled_on(file, branch) }) and every file in files {
+    if file.is_settled() { file.place().branch <= branch }
+  }
+}
+
+pub spec fn is_recent(tip: File, promise: Promise, now: Moment) -> Bool {
+  now - tip.header.to <= promise.max_lag and now - tip.header.to <= promise.keep
+}
+
+spec fn is_right_verdict(
+  files: [File],
+  current: Tip?,
+  promise: Promise,
+  now: Moment,
+  verdict: Verdict,
+) -> Bool {
+  tip = current else return verdict is :no_files
+  tip.file < files.size and match verdict {
+    :no_files => false
+    :tip_unreachable => not is_reached(files, tip.file)
+    :too_stale => not is_recent(files[tip.file], promise, now)
+    :too_short => not is_reached_from(files, now - promise.keep, tip.file)
+    :kept => is_recent(files[tip.file], promise, now)
+      and is_reached_from(files, now - promise.keep, tip.file)
+  }
+}
 
 // Every moment from `start` to the tip can be restored, in the tip's own history.
 spec fn reaches_back(files: [File], tip: Tip, start: Moment) -> Bool {
