@@ -72,12 +72,15 @@ test "a report names the missing segment, and each file that doesn't count" with
   })
 }
 
-test "the promise can be broken by a short chain or an old tip" with scenarios {
+test "the promise can be broken by a short chain, or an old or future tip" with scenarios {
   with_archive(() => {
     expect run_command("report top --database shop --keep 7d").stdout.contains("far enough")
     scenarios.wait(10m)
     expect run_command("report top {options}").exit_code == 0
     expect run_command("report top {options} --max-lag 5m").stdout.contains("too old")
+    land(with_times(segment(2, 6, place(1, 3)), 60, 9_000))
+    misdated = run_command("report top {options}")
+    expect misdated.exit_code == 1 and misdated.stdout.contains("dated in the future")
   })
 }
 

@@ -40,6 +40,7 @@ pub fn promise_line(found: Survey) -> Text {
     :tip_unreachable => "promise: BROKEN, no backup leads to the current tip"
     :too_short => "promise: BROKEN, the current tip's chain doesn't go back far enough"
     :too_stale => "promise: BROKEN, the current tip is too old"
+    :in_future => "promise: BROKEN, the current tip is dated in the future"
   }
 }
 

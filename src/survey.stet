@@ -13,11 +13,11 @@ pub type Period = Duration where it >= 0s
 pub data Promise {
   // How far back from now every moment should be recoverable.
   keep: Period,
-  // How old the newest recoverable moment may be.
+  // How old the current tip may be, and how far ahead of our clock.
   max_lag: Period,
 }
 
-pub type Verdict = kept | no_files | tip_unreachable | too_short | too_stale
+pub type Verdict = kept | no_files | tip_unreachable | too_short | too_stale | in_future
 
 // Two sound files that are neighbors by their numbers, but whose times or parents disagree.
 pub data Misfit { earlier: Text, later: Text }
@@ -58,6 +58,7 @@ pub type Survey {
       and reaches_back(@stored.files, tip, @at - @promise.keep)
       and @stored.files[tip.file].header.to >= @at - @promise.keep
       and @stored.files[tip.file].header.to >= @at - @promise.max_lag
+      and @stored.files[tip.file].header.to <= @at + @promise.max_lag
       and is_current_branch(@stored.files, tip.branch)
   }
 
@@ -88,7 +89,8 @@ pub spec fn is_current_branch(files: [File], branch: Int) -> Bool {
 }
 
 pub spec fn is_recent(tip: File, promise: Promise, now: Moment) -> Bool {
-  now - tip.header.to <= promise.max_lag and now - tip.header.to <= promise.keep
+  distance = max(now - tip.header.to, tip.header.to - now)
+  distance <= promise.max_lag and distance <= promise.keep
 }
 
 spec fn is_right_verdict(
@@ -102,7 +104,8 @@ spec fn is_right_verdict(
   tip.file < files.size and match verdict {
     :no_files => false
     :tip_unreachable => not is_reached(files, tip.file)
-    :too_stale => not is_recent(files[tip.file], promise, now)
+    :too_stale => files[tip.file].header.to < now and not is_recent(files[tip.file], promise, now)
+    :in_future => files[tip.file].header.to > now and not is_recent(files[tip.file], promise, now)
     :too_short => not is_reached_from(files, now - promise.keep, tip.file)
     :kept => is_recent(files[tip.file], promise, now)
       and is_reached_from(files, now - promise.keep, tip.file)
@@ -183,10 +186,11 @@ fn end_of_history(stored: Archive, oldest: [Size?], branch_tips: [Tip], now: Mom
 fn judge(stored: Archive, current: read Tip?, promise: Promise, now: Moment) -> Verdict {
   tip = current else return :no_files
   backup = tip.backup else return :tip_unreachable
-  if now - stored.files[tip.file].header.to > min(promise.max_lag, promise.keep) {
-    return :too_stale
-  }
+  allowed = min(promise.max_lag, promise.keep)
+  if now - stored.files[tip.file].header.to > allowed { return :too_stale }
 
+  // Such a tip would never grow old, so it would hide a stalled archive.
+  if stored.files[tip.file].header.to - now > allowed { return :in_future }
   if stored.files[backup].header.to > now - promise.keep { return :too_short }
   :kept
 }

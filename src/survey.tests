@@ -23,6 +23,13 @@ test "the promise is kept if the current tip is recent, and its chain reaches ba
   expect survey_at(60, []).verdict == :no_files
 }
 
+test "a tip that's dated in the future can't hide a stalled archive, but clocks may differ a bit" {
+  misdated = trunk() + [with_times(segment(1, 6), 60, 9_000_000)]
+  expect survey_at(each(70, 1_000_000), misdated, max_lag: 5m).verdict == :in_future
+  expect survey_at(55, trunk(), max_lag: 5m).verdict == :kept
+  expect survey_at(54, trunk(), max_lag: 5m).verdict == :in_future
+}
+
 test "a stalled archive or a wrong clock doesn't make more files unneeded" {
   expect survey_at(each(60, 1_000_000), trunk()).unneeded_text() == "s1-0 b1-1 s1-1 s1-2"
   expect survey_at(0, trunk()).unneeded_text() == ""
