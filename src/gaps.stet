@@ -17,12 +17,33 @@ pub Run is Shown {
   }
 }
 
+pub spec fn is_in_run(run: Run, place: Place) -> Bool {
+  run.branch == place.branch and run.first <= place.number <= run.last
+}
+
+pub spec fn is_in_runs(runs: [Run], place: Place) -> Bool {
+  any run in runs { is_in_run(run, place) }
+}
+
+// No segment of `runs` has a sound file.
+pub spec fn are_absent(files: [File], runs: [Run]) -> Bool {
+  every file in files {
+    if file.is_sound_segment() { not is_in_runs(runs, file.place()) }
+  }
+}
+
 // Returns the same segments in order, in as few runs as possible.
 pub fn join(runs: [Run]) -> List<Run> {
+  claim every place: Place { is_in_runs(result, place) == is_in_runs(runs, place) }
+
+  sorted = runs.sorted_by(run => (run.branch, run.first))
   var joined = List<Run>()
-  for run in runs.sorted_by(run => (run.branch, run.first)) {
+  for at, run in sorted {
+    invariant every place: Place { is_in_runs(joined, place) == is_in_runs(sorted[..at], place) }
+
     if edit joined.last() is some(last)
         and last.branch == run.branch
+        and last.first <= run.first
         and run.first - 1 <= last.last {
       last.last = max(last.last, run.last)
     } else {
@@ -48,6 +69,8 @@ pub fn gap_before(stored: Archive, index: Size) -> Gap? {
     every i in gap.far_side { i < index }
   }
 
+  claim if result is some(gap) { are_absent(stored.files, gap.missing) }
+
   file = stored.files[index]
   if file.is_sound_segment() {
     if chains.links_to(stored, index).any(link => stored.files[link].is_segment()) { return none }
@@ -58,6 +81,7 @@ pub fn gap_before(stored: Archive, index: Size) -> Gap? {
   var wanted = try file.header.previous_place(), missing = List<Run>()
   loop {
     invariant wanted < file.place()
+    invariant are_absent(stored.files, missing)
 
     (_, end) = stored.range_at(wanted)
     if end == 0 { return none }

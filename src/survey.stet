@@ -51,6 +51,7 @@ pub type Survey {
     not retention.may_become_base(@stored.files, @stored.files[i], @cutoff)
   }
   claim if @strays.any(stray => stray.reason is :unreadable(_)) { @unneeded.is_empty() }
+  claim gaps.are_absent(@stored.files, @missing)
   claim is_right_verdict(@stored.files, @tips.last(), @promise, @at, @verdict)
   // If the promise is called kept, the period has begun by the tip, and has no hole up to there.
   claim if @verdict is :kept {
@@ -197,8 +198,12 @@ fn judge(stored: Archive, current: read Tip?, promise: Promise, now: Moment) -> 
 
 // Finds the breaks that the period depends on. Older ones are what cleaning leaves behind.
 fn find_breaks(stored: Archive, needed: [Bool], cutoff: Moment) -> (List<Run>, List<Misfit>) {
+  claim gaps.are_absent(stored.files, result.0)
+
   var missing = List<Run>(), misfits = List<Misfit>()
   for index, file in stored.files {
+    invariant gaps.are_absent(stored.files, missing)
+
     if not needed[index] { continue }
     is_damaged_segment = file.is_segment() and file.flaw is some(flaw) and flaw is not :unsettled
     if is_damaged_segment and not stored.has_sound_segment(file.place()) {
