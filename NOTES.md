@@ -24,7 +24,7 @@
 - Each line of history keeps its newest backup from before the period, and that backup's copies.
 - A backup stays while its own segment is in the period but is still landing or damaged.
 - The files on the far side of a gap stay, in case the missing segment turns up. If a whole branch is missing, all the files of lower branches stay.
-- Gaps that the period doesn't depend on aren't named, and nor is anything before the oldest file.
+- Gaps that the period doesn't depend on aren't named, and nor is anything before the archive's first file, by branch and then by number.
 - Files with no valid header, other databases' files, links and pipes are ignored, and never listed as unneeded. Links aren't followed.
 - Names that start with a dot, and lost+found, are passed over without a word.
 - `unneeded` prints nothing and exits with 2 if anything is unreadable, or if a path has a newline and there's no `--null`.

@@ -61,7 +61,7 @@ pub data Gap {
 }
 
 // Returns the gap between the file at `index` and the nearest earlier files in its history. Returns
-// none if it's joined to the segment before it, or if there are no such files.
+// none if it's joined to the segment before it, or if that would be older than every file.
 pub fn gap_before(stored: Archive, index: Size) -> Gap? {
   require index < stored.files.size
 
@@ -84,7 +84,9 @@ pub fn gap_before(stored: Archive, index: Size) -> Gap? {
     invariant are_absent(stored.files, missing)
 
     (_, end) = stored.range_at(wanted)
-    if end == 0 { return none }
+    if end == 0 {
+      return if missing.is_empty() { none } else { Gap { far_side: [], missing } }
+    }
 
     nearest = stored.files[end - 1].place()
     if nearest.branch == wanted.branch {
@@ -99,7 +101,7 @@ pub fn gap_before(stored: Archive, index: Size) -> Gap? {
     // This branch has nothing earlier, so the search goes on from where it began.
     witness = if wanted.branch == file.place().branch { index } else { end }
     match origin(stored.files.get(witness)?.header, wanted) {
-      :first_branch => return none
+      :first_branch => return Gap { far_side: [], missing: missing + [Run.of(wanted)] }
       :after(fork) => {
         missing.push(Run { ..Run.of(wanted), first: fork.number + 1 })
         wanted = fork

@@ -34,7 +34,7 @@ test "a gap that spans branch points names each segment on its own branch" {
 }
 
 test "files past the branch point aren't on the far side" {
-  expect last_gap([segment(1, 4), segment(2, 5, place(1, 3))]) == "none"
+  expect last_gap([segment(1, 4), segment(2, 5, place(1, 3))]) == "segment 2/4 after "
 }
 
 test "if a whole branch is missing, any file of an earlier one may be on the far side" {

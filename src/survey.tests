@@ -54,6 +54,15 @@ test "only the gaps that the period depends on are named" {
   expect survey_at(60, trunk("s1-2"), keep: 30m).missing_text() == "segment 1/2"
 }
 
+test "a break is named even if no file is on its far side, unless it's before the oldest file" {
+  lacks_parent = trunk() + [segment(2, 6)]
+  expect survey_at(70, lacks_parent).missing_text() == "segment 2/5"
+  cleaned = [backup(1, 4)] + segments(1, [4, 5])
+  expect survey_at(70, cleaned + [segment(2, 6, place(1, 3))]).missing_text()
+    == "segments 2/4 to 2/5"
+  expect survey_at(70, cleaned + [segment(2, 4, place(1, 3))]).missing_text() == ""
+}
+
 test "a damaged tip is missing, but one that's landing isn't" {
   with_tip = trunk() + [File { ..segment(1, 6), flaw: :wrong_size(0) }]
   expect survey_at(70, with_tip).missing_text() == "segment 1/6"
