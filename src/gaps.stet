@@ -1,7 +1,8 @@
 // Looks across a break in a chain, to find what's missing and which files lie on the far side.
-import ./archive { Archive, File, indexes }
+import ./archive { Archive, File, has_sound_segment_at, indexes }
 import ./chains
 import ./header { Header, Number, Place }
+import ./restoring { can_follow }
 
 // Consecutive segments of one branch, including both ends.
 pub data Run { branch: Number, first: Number, last: Number } where first <= last
@@ -70,6 +71,15 @@ pub fn gap_before(stored: Archive, index: Size) -> Gap? {
   }
 
   claim if result is some(gap) { are_absent(stored.files, gap.missing) }
+  claim every place: Place {
+    if is_lacking_before(stored.files, stored.files[index], place) {
+      result is some(gap) and is_in_runs(gap.missing, place)
+    }
+  }
+
+  claim if is_off_previous(stored.files, stored.files[index]) {
+    result is some(gap) and gap.missing.is_empty()
+  }
 
   file = stored.files[index]
   if file.is_sound_segment() {
@@ -82,6 +92,12 @@ pub fn gap_before(stored: Archive, index: Size) -> Gap? {
   loop {
     invariant wanted < file.place()
     invariant are_absent(stored.files, missing)
+    invariant missing.is_empty() == (file.header.previous_place() == wanted)
+    invariant if not missing.is_empty() {
+      not is_off_previous(stored.files, file) and every place: Place {
+        if is_lacking_before(stored.files, file, place) { is_in_runs(missing, place) }
+      }
+    }
 
     (_, end) = stored.range_at(wanted)
     if end == 0 {
@@ -109,6 +125,30 @@ pub fn gap_before(stored: Archive, index: Size) -> Gap? {
       // It could have begun on any earlier branch.
       :unknown => return Gap { far_side: indexes(0, end), missing: missing + [Run.of(wanted)] }
     }
+  }
+}
+
+// Whether `place` has no sound segment, and lies between `file` and the nearest earlier file on the
+// branch of the segment before it. That segment counts if the archive has any earlier file at all.
+pub spec fn is_lacking_before(files: [File], file: File, place: Place) -> Bool {
+  previous = file.header.previous_place() else return false
+  stands_for_its_place = file.is_sound_segment() or not has_sound_segment_at(files, file.place())
+  stands_for_its_place
+    and place.branch == previous.branch
+    and place.number <= previous.number
+    and not has_sound_segment_at(files, place)
+    and (every other in files { not place < other.place() <= previous })
+    and any other in files {
+      other.place() <= place and (place == previous or other.place().branch == place.branch)
+    }
+}
+
+// Whether `file` is a sound segment that doesn't follow on from the sound one before it.
+pub spec fn is_off_previous(files: [File], file: File) -> Bool {
+  file.is_sound_segment() and any other in files {
+    other.is_sound_segment()
+      and file.header.previous_place() == other.place()
+      and not can_follow(other, file)
   }
 }
 

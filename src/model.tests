@@ -194,7 +194,9 @@ test "each segment that's called missing is real and absent, and with them the t
   // Behind a branch that has no files, more segments can be named once one has been found.
   for _ in history.segments.map(s => s.fate) {
     var names = List<Text>()
-    for run in history.survey(keep).missing {
+    found = history.survey(keep)
+    expect found.misfits.is_empty()
+    for run in found.missing {
       for number in run.first..=run.last { names.push("s{run.branch}-{number}") }
     }
 

@@ -1,5 +1,6 @@
 // Puts together all that's known about an archive at one moment.
 import ./archive { Archive, File }
+import ./breaks { Misfit }
 import ./chains
 import ./coverage { Span }
 import ./findings { Finding, Stray }
@@ -18,9 +19,6 @@ pub data Promise {
 }
 
 pub type Verdict = kept | no_files | tip_unreachable | too_short | too_stale | in_future
-
-// Two sound files that are neighbors by their numbers, but whose times or parents disagree.
-pub data Misfit { earlier: Text, later: Text }
 
 pub type Survey {
   pub readonly at: Moment,
@@ -52,6 +50,7 @@ pub type Survey {
   }
   claim if @strays.any(stray => stray.reason is :unreadable(_)) { @unneeded.is_empty() }
   claim gaps.are_absent(@stored.files, @missing)
+  claim breaks.are_all_named(@stored.files, @cutoff, @missing, @misfits)
   claim is_right_verdict(@stored.files, @tips.last(), @promise, @at, @verdict)
   // If the promise is called kept, the period has begun by the tip, and has no hole up to there.
   claim if @verdict is :kept {
@@ -143,7 +142,7 @@ pub fn Survey.of(found: [Finding], promise: Promise, now: Moment) -> Survey {
   branch_tips = tips.find_tips(stored, oldest)
   cutoff = min(now, end_of_history(stored, oldest, branch_tips, now)) - promise.keep
   needed = retention.needed_files(stored, cutoff)
-  (missing, misfits) = find_breaks(stored, needed, cutoff)
+  (missing, misfits) = breaks.find_breaks(stored, needed, cutoff)
   Survey {
     at: now,
     promise,
@@ -194,44 +193,4 @@ fn judge(stored: Archive, current: read Tip?, promise: Promise, now: Moment) -> 
   if stored.files[tip.file].header.to - now > allowed { return :in_future }
   if stored.files[backup].header.to > now - promise.keep { return :too_short }
   :kept
-}
-
-// Finds the breaks that the period depends on. Older ones are what cleaning leaves behind.
-fn find_breaks(stored: Archive, needed: [Bool], cutoff: Moment) -> (List<Run>, List<Misfit>) {
-  claim gaps.are_absent(stored.files, result.0)
-
-  var missing = List<Run>(), misfits = List<Misfit>()
-  for index, file in stored.files {
-    invariant gaps.are_absent(stored.files, missing)
-
-    if not needed[index] { continue }
-    is_damaged_segment = file.is_segment() and file.flaw is some(flaw) and flaw is not :unsettled
-    if is_damaged_segment and not stored.has_sound_segment(file.place()) {
-      missing.push(Run.of(file.place()))
-    }
-
-    if unfit_segment(stored, index) is some(later) {
-      misfits.push(Misfit { earlier: file.name, later })
-    }
-
-    if retention.base_moment(stored, index, cutoff) is not none { continue }
-    gap = gaps.gap_before(stored, index) else continue
-    missing.extend(gap.missing)
-    if gap.missing.is_empty() and file.is_sound_segment() {
-      earlier = gap.far_side.last_where(i => stored.files[i].is_sound_segment())
-        else panic("a gap with nothing missing has a sound segment on its far side")
-      misfits.push(Misfit { earlier: stored.files[earlier].name, later: file.name })
-    }
-  }
-
-  (gaps.join(missing), misfits)
-}
-
-// If the file at `index` is a sound backup that its own segment can't be replayed on, returns that
-// segment's name.
-fn unfit_segment(stored: Archive, index: Size) -> Text? {
-  file = stored.files[index]
-  if not file.is_backup() or not file.is_sound() { return none }
-  segment = try stored.files_at(file.place()).last_where(other => other.is_sound_segment())
-  if chains.is_backup_within(file, segment) { none } else { segment.name }
 }
