@@ -27,10 +27,20 @@ pub type Catalog {
   // The paths that have been touched or haven't settled, and so need another look.
   unsettled: Set<Text> = Set(),
 }
+  claim are_keyed_by_name(@entries)
+
+spec fn are_keyed_by_name(entries: Map<Text, Entry>) -> Bool {
+  every path, entry in entries { entry.finding.name() == path }
+}
 
 pub fn Catalog.new(source: Source) -> Catalog { Catalog { source } }
 
-pub fn Catalog.findings(self) -> List<Finding> { @entries.map((_, entry) => entry.finding) }
+pub fn Catalog.findings(self) -> List<Finding> {
+  // So removing a file by its name removes no other.
+  claim findings.have_distinct_names(result)
+
+  @entries.map((_, entry) => entry.finding)
+}
 
 pub fn Catalog.has_unsettled(self) -> Bool { not @unsettled.is_empty() }
 
@@ -47,6 +57,8 @@ pub fn Catalog.scan(edit self) {
 
   // `Folder.walk` would give up on a whole folder because of one entry that it couldn't look at.
   while pending.pop() is some(path) {
+    invariant are_keyed_by_name(entries)
+
     entry = @visit(folder, path, edit pending) catch e { entry_after_failure(path, e) }
     if entry is some(found) { entries[path] = found }
   }
@@ -67,6 +79,8 @@ pub fn Catalog.lose_all(edit self, error: system.FsError) {
 }
 
 fn Catalog.replace_entries(edit self, take entries: Map<Text, Entry>) {
+  proved require are_keyed_by_name(entries)
+
   @unsettled.clear()
   for path, entry in entries {
     if entry.finding.is_unsettled() { @unsettled.add(path) }
@@ -109,6 +123,8 @@ fn Catalog.reread(self, folder: io.Folder, path: Str) -> Entry? {
 
 // Returns a file's entry, or adds what's in a folder to `pending`.
 fn Catalog.visit(self, folder: io.Folder, path: Str, edit pending: List<Text>) -> Entry? {
+  claim if succeeds and result is some(entry) { entry.finding.name() == path }
+
   read_entry(@source, folder, path, @entries.get(path)) catch e {
     if e.reason is not :is_folder { fail e }
     pending.append(list_paths(folder, path))
@@ -122,6 +138,10 @@ fn list_paths(folder: io.Folder, path: Str) -> List<Text> {
 }
 
 fn read_entry(source: Source, folder: io.Folder, path: Str, known: read Entry?) -> Entry {
+  proved require if known is some(entry) { entry.finding.name() == path }
+
+  claim if succeeds { result.finding.name() == path }
+
   // The calls below never wait, so without this a signal wouldn't be noticed until a long scan
   // ended.
   if not tasks.yield_now() { fail folder.error(path, :canceled) }

@@ -10,6 +10,20 @@ pub data Stray { name: Text, reason: Reason }
 
 pub type Finding = file(File) | stray(Stray)
 
+// The path below the archive's top.
+pub fn Finding.name(self) -> Str {
+  match self {
+    :file(file) => file.name
+    :stray(stray) => stray.name
+  }
+}
+
+pub spec fn have_distinct_names(found: [Finding]) -> Bool {
+  every later in 0..found.size {
+    every earlier in 0..later { found[earlier].name() != found[later].name() }
+  }
+}
+
 pub fn Finding.is_unsettled(self) -> Bool {
   match self {
     :file(file) => file.flaw is some(:unsettled)
@@ -20,6 +34,13 @@ pub fn Finding.is_unsettled(self) -> Bool {
 // Judges a file by its first bytes and its size. An unsettled file's header is never relied on, but
 // it says which older files to keep for it.
 pub fn classify(name: Str, start: [u8], size: Int, is_settled: Bool, database: Str) -> Finding {
+  claim result.name() == name
+  claim if is_settled
+      and header.parse(start, database) returns (parsed, body_start)
+      and size == body_start + parsed.body_size {
+    result is :file(file) and file.is_sound()
+  }
+
   claim if result is :file(file) and file.is_sound() {
     is_settled
       and header.parse(start, database) returns (parsed, body_start)
