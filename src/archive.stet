@@ -44,8 +44,20 @@ pub fn Archive.of(found: [File]) -> Archive {
   }
 
   claim every file in found {
-    result.files.has(file) or found.any(other => contradicts(file, other))
+    if found.any(other => contradicts(file, other)) {
+      result.files.has(File { ..file, flaw: :contradicted })
+    } else {
+      result.files.has(file)
+    }
   }
+
+  claim every file in result.files {
+    any original in found {
+      original.name == file.name and original.header == file.header
+    }
+  }
+
+  claim if found.all_distinct(file => file.name) { result.files.all_distinct(file => file.name) }
 
   disputed = disputed_places(found)
   var files = found.map(file => {

@@ -19,9 +19,33 @@ pub fn Finding.name(self) -> Str {
 }
 
 pub spec fn have_distinct_names(found: [Finding]) -> Bool {
-  every later in 0..found.size {
-    every earlier in 0..later { found[earlier].name() != found[later].name() }
+  found.all_distinct(each => each.name())
+}
+
+pub fn files_among(found: [Finding]) -> List<File> {
+  claim every file in result { found.has(:file(file)) }
+  claim every each in found {
+    if each is :file(file) { result.has(file) }
   }
+
+  claim if have_distinct_names(found) { result.all_distinct(file => file.name) }
+
+  var files = List<File>()
+  for at, each in found {
+    invariant every file in files {
+      any i in 0..at { found[i] == :file(file) }
+    }
+
+    invariant every i in 0..at {
+      if found[i] is :file(file) { files.has(file) }
+    }
+
+    invariant if have_distinct_names(found) { files.all_distinct(file => file.name) }
+
+    if each is :file(file) { files.push(file) }
+  }
+
+  files
 }
 
 pub fn Finding.is_unsettled(self) -> Bool {

@@ -98,3 +98,48 @@ pub spec fn is_in_history(first: File, last: File) -> Bool {
     and (a.branch == b.branch
       or (last.header.parent is some(fork) and a.branch <= fork.branch and a.number <= fork.number))
 }
+
+// Whether each sound file that isn't `removed` has a sound copy in `others`.
+pub spec fn are_copied_to(files: [File], removed: [Size], others: [File]) -> Bool {
+  every i, file in files {
+    if file.is_sound() and not removed.has(i) {
+      any other in others { other.is_sound() and other.header == file.header }
+    }
+  }
+}
+
+// Names and positions don't matter, so copies of a chain's files are a chain too.
+pub proof fn chain_is_copied(
+  files: [File],
+  removed: [Size],
+  others: [File],
+  first: Int,
+  last: Int,
+  twin: Int,
+) {
+  require are_copied_to(files, removed, others)
+  require 0 <= first < files.size and 0 <= last < files.size and 0 <= twin < others.size
+  require has_chain(files, removed, first, last)
+  require others[twin].is_sound() and others[twin].header == files[last].header
+  claim any start in 0..others.size {
+    others[start].header == files[first].header and has_chain(others, [], start, twin)
+  }
+
+  decreases max_chain_size(files[last])
+
+  if first == last {
+    prove has_chain(others, [], twin, twin)
+    return
+  }
+
+  links = range_list(0, files.size).filter(i => can_follow(files[i], files[last]))
+  if links.first_where(i => has_chain(files, removed, first, i)) is some(before) {
+    prove 0 <= before < files.size
+    prove files[before].is_sound() and not removed.has(before)
+    if others.find_where(other => other.is_sound() and other.header == files[before].header)
+        is some(link) {
+      prove can_follow(others[link], others[twin])
+      chain_is_copied(files, removed, others, first, before, link)
+    }
+  }
+}

@@ -121,21 +121,38 @@ spec fn reaches_back(files: [File], tip: Tip, start: Moment) -> Bool {
   }
 }
 
+// The survey relies on exactly the sound files that nothing contradicts, and neither drops nor
+// invents one.
+pub spec fn is_survey_of(made: Survey, found: [Finding]) -> Bool {
+  files = made.stored.files
+  (every file in files {
+    if file.is_sound() { found.has(:file(file)) and not is_contradicted(file, found) }
+  })
+    and (every each in found {
+      match each {
+        :stray(stray) => made.strays.has(stray)
+        :file(file) => files.has(
+          if is_contradicted(file, found) { File { ..file, flaw: :contradicted } } else { file }
+        )
+      }
+    })
+    and (every file in files {
+      any each in found {
+        each is :file(original) and original.name == file.name and original.header == file.header
+      }
+    })
+    and if findings.have_distinct_names(found) { files.all_distinct(file => file.name) }
+}
+
+spec fn is_contradicted(file: File, found: [Finding]) -> Bool {
+  any other in found { other is :file(rival) and archive.contradicts(file, rival) }
+}
+
 pub fn Survey.of(found: [Finding], promise: Promise, now: Moment) -> Survey {
   claim result.at == now and result.promise == promise
-  claim every file in result.stored.files {
-    if file.is_sound() { found.has(:file(file)) }
-  }
+  claim is_survey_of(result, found)
 
-  claim every each in found {
-    match each {
-      :stray(stray) => result.strays.has(stray)
-      :file(file) => result.stored.files.has(file)
-        or found.any(other => other is :file(rival) and archive.contradicts(file, rival))
-    }
-  }
-
-  stored = Archive.of(found.filter_map(each => if each is :file(file) { file } else { none }))
+  stored = Archive.of(findings.files_among(found))
   strays = found.filter_map(each => if each is :stray(stray) { stray } else { none })
   oldest = chains.oldest_backups(stored)
   spans = coverage.recoverable_spans(stored, oldest)
@@ -163,6 +180,9 @@ pub fn Survey.of(found: [Finding], promise: Promise, now: Moment) -> Survey {
 }
 
 pub fn Survey.unneeded_names(self) -> List<Text> {
+  claim result.size == @unneeded.size
+  claim every at, index in @unneeded { result[at] == @stored.files[index].name }
+
   @unneeded.map(index => @stored.files[index].name)
 }
 
