@@ -51,17 +51,47 @@ fn Options.source(self, archive: cli.File) -> Source {
 }
 
 fn survey_once(source: Source, promise: Promise) -> Survey {
+  claim if succeeds {
+    result.promise == promise and result.stored.files.all_distinct(file => file.name)
+  }
+
   var found = Catalog.new(source)
   found.scan_patiently()
   Survey.of(found.findings(), promise, Clock.now())
 }
 
+fn unneeded_paths(found: Survey, top: Str) -> List<Text> {
+  claim result.size == found.unneeded.size
+  claim every at, index in found.unneeded {
+    result[at] == top.trim_suffix("/") + "/" + found.stored.files[index].name
+  }
+
+  found.unneeded_names().map(name => "{top.trim_suffix("/")}/{name}")
+}
+
 fn print_unneeded(found: Survey, top: Str, listing: Listing) -> u8 {
+  claim if succeeds {
+    ending = if listing.null { "\0" } else { "\n" }
+    if result == 0 {
+      io.printed()
+        == unneeded_paths(found, top).flat_map(path => system.raw_name_bytes(path + ending))
+    } else {
+      io.printed() == []
+    }
+  }
+
+  // It refuses only if something is unreadable, or if a path would be taken for two.
+  claim if succeeds {
+    (result != 0)
+      == (survey.hides_files(found.strays)
+        or (not listing.null and unneeded_paths(found, top).any(path => path.contains("\n"))))
+  }
+
   if survey.hides_files(found.strays) {
     return io.report(2, "howfar: part of the archive can't be read, so nothing is safe to remove")
   }
 
-  paths = found.unneeded_names().map(name => "{top.trim_suffix("/")}/{name}")
+  paths = unneeded_paths(found, top)
 
   // A reader would take each half of such a path for a file to remove.
   if not listing.null and paths.any(path => path.contains("\n")) {
