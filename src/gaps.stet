@@ -77,6 +77,14 @@ pub fn gap_before(stored: Archive, index: Size) -> Gap? {
     }
   }
 
+  claim every start: Place {
+    if result is some(gap)
+        and start < stored.files[index].place()
+        and all_descend_from(stored.files, start) {
+      every i in gap.far_side { stored.files[i].place() >= start }
+    }
+  }
+
   claim if is_off_previous(stored.files, stored.files[index]) {
     result is some(gap) and gap.missing.is_empty()
   }
@@ -92,6 +100,14 @@ pub fn gap_before(stored: Archive, index: Size) -> Gap? {
   loop {
     invariant wanted < file.place()
     invariant are_absent(stored.files, missing)
+    invariant every start: Place {
+      if start < file.place() and all_descend_from(stored.files, start) {
+        start <= wanted
+          and (has_branch_up_to(stored.files, wanted)
+            or file.header.previous_place() == wanted and wanted.branch == file.place().branch)
+      }
+    }
+
     invariant missing.is_empty() == (file.header.previous_place() == wanted)
     invariant if not missing.is_empty() {
       not is_off_previous(stored.files, file) and every place: Place {
@@ -149,6 +165,26 @@ pub spec fn is_off_previous(files: [File], file: File) -> Bool {
     other.is_sound_segment()
       and file.header.previous_place() == other.place()
       and not can_follow(other, file)
+  }
+}
+
+// Whether `start` has a file, and each later branch began at or after it, from a branch that has
+// some file up to that point.
+pub spec fn all_descend_from(files: [File], start: Place) -> Bool {
+  (any file in files { file.place() == start }) and every file in files {
+    if file.place() > start and file.header.parent is some(fork) {
+      if file.place().branch == start.branch {
+        fork.number < start.number
+      } else {
+        fork >= start and has_branch_up_to(files, fork)
+      }
+    }
+  }
+}
+
+pub spec fn has_branch_up_to(files: [File], place: Place) -> Bool {
+  any file in files {
+    file.place().branch == place.branch and file.place().number <= place.number
   }
 }
 

@@ -2,6 +2,7 @@
 import ./archive { Archive, File }
 import ./chains
 import ./gaps
+import ./header { Place }
 import ./restoring { can_follow, can_restore, has_chain }
 
 // For each file, returns whether a moment at or after `cutoff` depends on it, or would if the
@@ -12,6 +13,8 @@ pub fn needed_files(stored: Archive, cutoff: Moment) -> List<Bool> {
     if may_become_base(stored.files, file, cutoff) { result[i] }
   }
 
+  claim needs_nothing_superseded(stored.files, result, cutoff)
+
   var needed = stored.files.map(file => file.header.to >= cutoff)
   for index in reverse 0..stored.files.size {
     invariant every i in index..stored.files.size {
@@ -21,6 +24,8 @@ pub fn needed_files(stored: Archive, cutoff: Moment) -> List<Bool> {
     invariant every i in index..stored.files.size {
       if needed[i] { has_its_backups(stored.files, needed, i) }
     }
+
+    invariant needs_nothing_superseded(stored.files, needed, cutoff)
 
     if needed[index] { mark(edit needed, supports(stored, index, cutoff)) }
   }
@@ -48,6 +53,12 @@ fn supports(stored: Archive, index: Size, cutoff: Moment) -> List<Size> {
     if awaits_same_segment(stored.files, i, index) { result.has(i) }
   }
 
+  claim every start: Place {
+    if is_fresh_start(stored.files, start, cutoff) and stored.files[index].place() >= start {
+      every i in result { stored.files[i].place() >= start }
+    }
+  }
+
   links = chains.links_to(stored, index)
   if base_moment(stored, index, cutoff) is some(taken) {
     // Copies of the backup stay too, since someone made them on purpose.
@@ -71,6 +82,8 @@ pub fn base_moment(stored: Archive, index: Size, cutoff: Moment) -> Moment? {
     any file in stored.files {
       is_base(file, stored.files[index], cutoff) and file.header.to == taken
     }
+  } else {
+    every file in stored.files { not is_base(file, stored.files[index], cutoff) }
   }
 
   links = chains.links_to(stored, index)
@@ -112,6 +125,29 @@ pub spec fn keeps_period_whole(files: [File], removed: [Size], cutoff: Moment) -
     every moment: Moment {
       if moment >= cutoff and can_restore(files, [], last, moment) {
         can_restore(files, removed, last, moment)
+      }
+    }
+  }
+}
+
+// Whether the history can do without all that's before `start`. That segment can be replayed on a
+// backup from no later than `cutoff`, no earlier file holds part of the period, and no later branch
+// began before it.
+pub spec fn is_fresh_start(files: [File], start: Place, cutoff: Moment) -> Bool {
+  gaps.all_descend_from(files, start)
+    and (any segment in files {
+      segment.place() == start and any backup in files { is_base(backup, segment, cutoff) }
+    })
+    and every file in files {
+      if file.place() < start { file.header.to < cutoff }
+    }
+}
+
+pub spec fn needs_nothing_superseded(files: [File], needed: [Bool], cutoff: Moment) -> Bool {
+  needed.size == files.size and every start: Place {
+    if is_fresh_start(files, start, cutoff) {
+      every i, file in files {
+        if file.place() < start { not needed[i] }
       }
     }
   }

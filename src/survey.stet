@@ -5,6 +5,7 @@ import ./chains
 import ./coverage { Span }
 import ./findings { Finding, Stray }
 import ./gaps { Run }
+import ./header { Place }
 import ./restoring { can_restore, is_reached, is_reached_from }
 import ./retention
 import ./tips { Tip }
@@ -49,6 +50,27 @@ pub type Survey {
     not retention.may_become_base(@stored.files, @stored.files[i], @cutoff)
   }
   claim if @strays.any(stray => stray.reason is :unreadable(_)) { @unneeded.is_empty() }
+  // Old files do get listed, and the cutoff keeps up with the history.
+  claim every start: Place {
+    if retention.is_fresh_start(@stored.files, start, @cutoff) and not hides_files(@strays) {
+      every i, file in @stored.files {
+        if file.is_sound() and file.place() < start { @unneeded.has(i) }
+      }
+    }
+  }
+  claim if @tips.last() is some(tip) {
+    every i, file in @stored.files {
+      if is_reached(@stored.files, i)
+          and file.header.to <= min(@at, @stored.files[tip.file].header.to) {
+        @cutoff >= file.header.to - @promise.keep
+      }
+    }
+  }
+  // A stalled archive or a wrong clock doesn't empty it.
+  claim if @tips.last() is some(tip) {
+    @cutoff <= @stored.files[tip.file].header.to - @promise.keep
+  }
+  claim @unneeded.is_empty() or any i in 0..@stored.files.size { is_reached(@stored.files, i) }
   claim gaps.are_absent(@stored.files, @missing)
   claim breaks.are_all_named(@stored.files, @cutoff, @missing, @misfits)
   claim is_right_verdict(@stored.files, @tips.last(), @promise, @at, @verdict)
@@ -193,6 +215,21 @@ pub fn hides_files(strays: [Stray]) -> Bool { strays.any(stray => stray.reason i
 // then an archive that had stopped receiving files, or a clock that jumped ahead, would leave
 // nothing.
 fn end_of_history(stored: Archive, oldest: [Size?], branch_tips: [Tip], now: Moment) -> Moment {
+  proved require chains.are_oldest_backups(stored.files, oldest)
+  proved require every tip in branch_tips { tip.file < stored.files.size }
+
+  claim if branch_tips.last() is some(tip) {
+    result <= stored.files[tip.file].header.to and every i, file in stored.files {
+      if is_reached(stored.files, i)
+          and file.header.to <= min(now, stored.files[tip.file].header.to) {
+        file.header.to <= result
+      }
+    }
+  }
+
+  claim (any i in 0..stored.files.size { is_reached(stored.files, i) })
+    or every file in stored.files { result <= file.header.to }
+
   var newest = stored.files.map(file => file.header.to).min() else return now
   for index, file in stored.files {
     if oldest[index] is not none and file.header.to <= now { newest = max(newest, file.header.to) }
