@@ -12,6 +12,19 @@ pub data News {
 }
 
 pub fn between(before: Survey, after: Survey) -> News {
+  // Each moment of the period that has gone is in a `lost` line.
+  claim every branch: Int, moment: Moment {
+    if is_lost(before, after, branch, moment) {
+      result.is_bad and any span: Span {
+        covers([span], branch, moment) and result.lines.has(report.span_line("lost", span))
+      }
+    }
+  }
+
+  claim if after.verdict != before.verdict {
+    result.lines.has(report.promise_line(after)) and (result.is_bad or after.verdict is :kept)
+  }
+
   (lost, expired) = losses(before, after)
   var missing = added(before.missing, after.missing), gone_backups = List<Text>()
   if not lost.is_empty() {
@@ -40,14 +53,17 @@ pub fn between(before: Survey, after: Survey) -> News {
   News { lines, is_bad }
 }
 
+// Whether a moment that's in both surveys' periods was on the map, and no longer is.
+spec fn is_lost(before: Survey, after: Survey, branch: Int, moment: Moment) -> Bool {
+  moment >= max(before.cutoff, after.cutoff)
+    and covers(before.spans, branch, moment)
+    and not covers(after.spans, branch, moment)
+}
+
 // Divides what's no longer recoverable into what the period needed, and what cleaning may take.
 fn losses(before: Survey, after: Survey) -> (List<Span>, List<Span>) {
   claim every branch: Int, moment: Moment {
-    if moment >= max(before.cutoff, after.cutoff)
-        and covers(before.spans, branch, moment)
-        and not covers(after.spans, branch, moment) {
-      covers(result.0, branch, moment)
-    }
+    if is_lost(before, after, branch, moment) { covers(result.0, branch, moment) }
   }
 
   // With nothing recoverable, a survey's cutoff doesn't say what a cleaner would have been told.
