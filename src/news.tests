@@ -40,6 +40,12 @@ test "a removed tip or backup is named, though it leaves no gap" {
   )
 }
 
+test "so is a segment that a shorter one has replaced" {
+  (is_bad, text) = news_of(trunk(), trunk(["s1-5"]) + [samples.with_times(segment(1, 5), 50, 52)])
+  expect is_bad
+    and text.starts_with("lost: branch 1, 00:52 to 01:00; replaced: segment 1/5 has a new header; ")
+}
+
 test "cleaning isn't a loss, even up to the period's first moment" {
   expect news_of(trunk(), trunk(["b1-1", "s1-1", "s1-2"]), each(20m, 25m))
     == (

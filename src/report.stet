@@ -4,6 +4,7 @@ import time
 import ./archive { File }
 import ./coverage { Span }
 import ./findings { Stray }
+import ./gaps { Run }
 import ./survey { Survey }
 import ./tips { Tip }
 
@@ -11,7 +12,7 @@ pub fn full_report(found: Survey) -> Text {
   var lines: List<Text> = [time_line(found), promise_line(found)]
   lines.append(branch_lines(found))
   lines.append(found.spans.map(span => span_line("recoverable", span)))
-  lines.append(found.missing.map(run => "missing: {run}"))
+  lines.append(found.missing.map(missing_line))
   lines.append(problem_lines(found))
   lines.append(unsettled_names(found).map(name => "unsettled: {name}"))
   lines.append(found.unneeded_names().map(name => "unneeded: {name}"))
@@ -64,6 +65,8 @@ pub fn span_line(label: Str, span: Span) -> Text {
   start = "{label}: branch {span.branch}, {moment_text(span.from)}"
   if span.from == span.to { "{start} only" } else { "{start} to {moment_text(span.to)}" }
 }
+
+pub fn missing_line(run: Run) -> Text { "missing: {run}" }
 
 // The lines about settled files that someone should look at.
 pub fn problem_lines(found: Survey) -> List<Text> {
