@@ -22,7 +22,8 @@
 - Copies of a segment with the same header all count. If their headers differ, none does.
 - Cleaning counts the period back from the newest recoverable moment that isn't in the future, or from the current tip if that's older. So a stalled archive or a wrong clock doesn't empty it, and nothing is unneeded while nothing is recoverable.
 - Each line of history keeps its newest backup from before the period, and that backup's copies.
-- A backup stays while its own segment is in the period but is still landing or damaged.
+- A backup stays while its own segment is in the period but is still landing or damaged. So does a shorter copy of that segment.
+- A file whose number comes straight after a file of the period stays, however early it's dated.
 - The files on the far side of a gap stay, in case the missing segment turns up. If a whole branch is missing, all the files of lower branches stay.
 - Gaps that the period doesn't depend on aren't named, and nor is anything before the archive's first file, by branch and then by number.
 - Files with no valid header, other databases' files, links and pipes are ignored, and never listed as unneeded. Links aren't followed.

@@ -2,6 +2,7 @@
 // header: it knows which segment came after which, because it wrote them.
 import ./archive { File }
 import ./header { Header, Place }
+import ./news
 import ./samples { as_findings, backup, minute, place, segment, with_times }
 import ./survey { Promise, Survey }
 
@@ -175,7 +176,15 @@ test "that holds for each mix of mishaps around one failover" {
   for keep in [0, 7, 13, 23] { expect_cleaning_allows_for_repairs(history, keep) }
 }
 
-test "after cleaning, nothing more is unneeded, and the verdict stands" (
+fn expect_no_alarm(before: Survey, after: Survey) {
+  update = news.between(before, after)
+  expect not update.lines.any(line => line.starts_with("lost"))
+
+  // A gap that's already there is named again if its bounds change.
+  expect not update.is_bad or not before.missing.is_empty()
+}
+
+test "after cleaning, nothing more is unneeded, the verdict stands, and there's no alarm" (
   steps: List<Step>,
   keep: Keep,
 ) {
@@ -183,6 +192,7 @@ test "after cleaning, nothing more is unneeded, and the verdict stands" (
   before = history.survey(keep)
   after = history.with_fate(before.unneeded_names(), :lost).survey(keep)
   expect after.unneeded.is_empty() and after.verdict == before.verdict
+  expect_no_alarm(before, after)
 }
 
 test "each segment that's called missing is real and absent, and with them the tip is reached" (
@@ -242,11 +252,7 @@ data Wild {
   flaw: archive.Flaw?,
 }
 
-test "headers that contradict each other cause no panic" (
-  wild: List<Wild>,
-  now: Small,
-  keep: Small,
-) {
+fn wild_files(wild: [Wild]) -> List<File> {
   var files = List<File>()
   for index, w in wild {
     var parent: Place? = none
@@ -263,8 +269,34 @@ test "headers that contradict each other cause no panic" (
     files.push(File { ..file, name: "{index}", flaw: w.flaw })
   }
 
+  files
+}
+
+test "headers that contradict each other cause no panic" (
+  wild: List<Wild>,
+  now: Small,
+  keep: Small,
+) {
+  files = wild_files(wild)
   promise = Promise { keep: 1m * keep, max_lag: 1h }
   found = Survey.of(as_findings(files), promise, minute(now * 2))
   reversed = Survey.of(as_findings(files.reversed()), promise, minute(now * 2))
   expect found.spans == reversed.spans and found.unneeded_names() == reversed.unneeded_names()
+}
+
+test "whatever the headers say, cleaning doesn't break a kept promise or raise an alarm" (
+  wild: List<Wild>,
+  now: Small,
+  keep: Small,
+) {
+  // With a sound chain among them, the promise is often kept.
+  chain = [with_times(backup(1, 1), 2, 2), with_times(segment(1, 1), 1, 6)]
+  files = wild_files(wild) + chain
+  promise = Promise { keep: 1m * keep, max_lag: 1h }
+  before = Survey.of(as_findings(files), promise, minute(now + 4))
+  removed = before.unneeded_names()
+  left = files.filter(file => not removed.has(file.name))
+  after = Survey.of(as_findings(left), promise, minute(now + 4))
+  expect after.verdict is :kept or before.verdict is not :kept
+  expect_no_alarm(before, after)
 }

@@ -15,7 +15,7 @@ pub fn needed_files(stored: Archive, cutoff: Moment) -> List<Bool> {
 
   claim needs_nothing_superseded(stored.files, result, cutoff)
 
-  var needed = stored.files.map(file => file.header.to >= cutoff)
+  var needed = files_of_period(stored, cutoff)
   for index in reverse 0..stored.files.size {
     invariant every i in index..stored.files.size {
       if needed[i] { is_supported(stored.files, needed, i, cutoff) }
@@ -31,6 +31,37 @@ pub fn needed_files(stored: Archive, cutoff: Moment) -> List<Bool> {
   }
 
   needed
+}
+
+// For each file, returns whether it belongs to the period, by its own times or by its place.
+fn files_of_period(stored: Archive, cutoff: Moment) -> List<Bool> {
+  claim result.size == stored.files.size
+  claim every i, file in stored.files {
+    if file.header.to >= cutoff { result[i] }
+  }
+
+  claim every i, file in stored.files {
+    if result[i] {
+      any other in stored.files { other.header.to >= cutoff and other.place() <= file.place() }
+    }
+  }
+
+  var places = Set<Place>()
+  for file in stored.files {
+    invariant every place in places {
+      any other in stored.files { other.header.to >= cutoff and other.place() == place }
+    }
+
+    if file.header.to >= cutoff { places.add(file.place()) }
+  }
+
+  stored.files.map(file => {
+    // A segment may be a short copy of one that's landing, and a misdated file may be all that
+    // shows a failover.
+    file.header.to >= cutoff
+      or (file.is_segment() and places.has(file.place()))
+      or (file.header.previous_place() is some(previous) and places.has(previous))
+  })
 }
 
 fn mark(edit needed: [Bool], indexes: [Size]) {

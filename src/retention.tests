@@ -50,6 +50,17 @@ test "the oldest backup stays while its own segment is landing, damaged or still
   expect unneeded([backup(1, 3), waiting] + other_branch, 38) == ""
 }
 
+test "a short copy of a segment keeps its backup while the whole segment is landing" {
+  short = with_times(segment(1, 3), 30, 36)
+  whole = File { ..segment(1, 3), name: each("a", "z"), flaw: :unsettled }
+  expect unneeded([segment(1, 2), backup(1, 3), short, whole], 38) == "s1-2"
+}
+
+test "a backup that comes after part of the period stays, however early it's dated" {
+  misdated = with_times(backup(2, 6, place(1, 5)), 0, 0)
+  expect unneeded(trunk() + [misdated], 55) == "s1-0 b1-1 s1-1 s1-2"
+}
+
 test "a backup past a branch point doesn't replace the one that the new branch needs" {
   files = trunk() + segments(2, [3, 4, 5, 6, 7], place(1, 2))
   expect unneeded(files, 55) == "s1-0"
