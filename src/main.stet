@@ -10,6 +10,17 @@ import ./report
 import ./survey { Period, Promise, Survey }
 import ./watcher
 
+// All that the program ever writes or removes is its map, which it has found to be outside the
+// archive.
+claim never uses files except [files.read, io.save, io.remove]
+claim never uses programs
+claim never uses io.save except [watcher.run]
+claim never uses io.remove except [watcher.run]
+
+claim before watcher.run(options) {
+  if options.map is some(map) { io.is_within(map, options.source.top) returned false }
+}
+
 // Maps the moments that a folder of database backups and change segments can restore.
 data Options {
   database: Text,       // the database's name in the files' headers

@@ -35,6 +35,9 @@ type Scope = touched_files | whole_tree | new_watch
 
 // Watches until the task is canceled. Fails if it can't start, or can't print.
 pub fn run(options: Options) {
+  claim before io.save(path, _, _) { options.map == path }
+  claim before io.remove(path, _) { options.map == path }
+
   watch_forever(options) catch e {
     remove_map(options.map)
 
@@ -155,6 +158,19 @@ fn Watcher.is_news_overdue(self) -> Bool { @tell_at is some(time) and Clock.mono
 // A file that's replaced or moved doesn't count until it has settled again. So bad news waits long
 // enough for that, and is dropped if it's no longer true.
 fn Watcher.tell(edit self) {
+  // News is either printed, or held back with nothing forgotten and its deadline unmoved.
+  claim if succeeds {
+    update = news.between((old self).told, @latest)
+    if @tell_at is some(time) {
+      update.is_bad
+        and identical(@told, old @told)
+        and ((old @tell_at) is none or old @tell_at == time)
+    } else {
+      identical(@told, @latest)
+        and (update.lines.is_empty() or io.printed() == news_text(@latest, update).bytes)
+    }
+  }
+
   update = news.between(@told, @latest)
   if update.is_bad {
     if @tell_at is none { @tell_at = Clock.monotonic() + @options.source.settle * 2 }
@@ -164,7 +180,11 @@ fn Watcher.tell(edit self) {
   @tell_at = none
   @told = @latest
   if update.lines.is_empty() { return }
-  io.write_stdout(report.as_text([report.time_line(@latest)] + update.lines))
+  io.write_stdout(news_text(@latest, update))
+}
+
+fn news_text(latest: Survey, update: news.News) -> Text {
+  report.as_text([report.time_line(latest)] + update.lines)
 }
 
 // The map can be made again, so it needn't survive a power cut.
