@@ -42,6 +42,56 @@ test "a file that's open for writing hasn't settled, however long it's quiet" {
   expect found.scan_after(0s) == [sample(none)]
 }
 
+test "a copy that keeps its old times, as by cp -p, still has to settle" {
+  var found = new_catalog()
+  long_ago = FileTime.from_seconds(0)
+  for number in [1, 2] {
+    io.open_to_write("top/s").write_at(0, contents(segment(1, number)))
+    file_details.set_times("top/s", long_ago, long_ago)
+    landed = File { ..segment(1, number), name: "s" }
+    expect found.scan_after(1s) == [Finding.file(File { ..landed, flaw: :unsettled })]
+    expect found.scan_after(2s) == [Finding.file(landed)]
+  }
+}
+
+test "a file from a disk whose clock is ahead waits the usual time" {
+  var found = new_catalog()
+  Fs.time += 3600 * 1_000_000_000
+  io.save("top/s1-1", contents(segment(1, 1)))
+  expect found.scan_after(0s) == [sample(:unsettled)]
+  expect found.scan_after(1s) == [sample(:unsettled)]
+  expect found.scan_after(1100ms) == [sample(none)]
+}
+
+test "a touched file is read afresh, even if its size and times are the same" {
+  var found = new_catalog()
+  Fs.files["top/s"] = copy contents(segment(1, 1)).bytes
+  _ = found.scan_after(3s)
+  Fs.files["top/s"] = copy contents(segment(1, 2)).bytes
+  found.touch("s")
+  expect found.refresh() and found.findings() == [Finding.file(File { ..segment(1, 2), name: "s" })]
+}
+
+test "the longest header is read" {
+  var found = new_catalog()
+  text = contents(segment(1, 1))
+  padding = " ".repeat(header.max_bytes + "body".size - text.size)
+  io.save("top/s1-1", text.replace("\n", "{padding}\n"))
+  expect found.scan_after(3s) == [sample(none)]
+}
+
+// A file that was passed over in silence could depend on those that are then called unneeded.
+test "whichever call of a scan fails, each file is found, or something is called unreadable" {
+  var found = new_catalog()
+  for path in ["s", "a/s", "a/b/s"] { Fs.files["top/{path}"] = copy contents(segment(1, 1)).bytes }
+  _ = tasks.sleep(3s)
+  Fs.failing_calls = [each(0..60)]
+  found.scan() catch _ { return }
+  strays = found.findings().filter_map(f => if f is :stray(stray) { stray } else { none })
+  expect strays.all(stray => stray.reason is :unreadable(_))
+  expect not strays.is_empty() or found.findings().size == 3
+}
+
 test "a file has to be exactly as long as its header says" {
   var found = new_catalog()
   body = each("", "bod", "body!")

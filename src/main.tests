@@ -72,12 +72,25 @@ test "a report names the missing segment, and each file that doesn't count" with
   })
 }
 
+test "a report names a misfit" with scenarios {
+  with_archive(() => {
+    land(with_times(segment(2, 5, place(1, 3)), 51, 60))
+    expect report_without_time().contains("\nmisfit: s2-5 doesn't follow on from s2-4\n")
+  })
+}
+
 test "the promise can be broken by a short chain, or an old or future tip" with scenarios {
   with_archive(() => {
-    expect run_command("report top --database shop --keep 7d").stdout.contains("far enough")
+    too_short = run_command("report top --database shop --keep 7d")
+    expect too_short.exit_code == 1 and too_short.stdout.contains("far enough")
     scenarios.wait(10m)
     expect run_command("report top {options}").exit_code == 0
-    expect run_command("report top {options} --max-lag 5m").stdout.contains("too old")
+    stale = run_command("report top {options} --max-lag 5m")
+    expect stale.exit_code == 1 and stale.stdout.contains("too old")
+    scenarios.wait(9m)
+    expect run_command("report top {options}").exit_code == 0
+    scenarios.wait(1m)
+    expect run_command("report top {options}").exit_code == 1
     land(with_times(segment(2, 6, place(1, 3)), 60, 9_000))
     misdated = run_command("report top {options}")
     expect misdated.exit_code == 1 and misdated.stdout.contains("dated in the future")
@@ -164,9 +177,48 @@ test "a replaced file leaves the map until it settles, but raises no alarm" with
     printed = news_after(process, () => {
       land(segment(1, 3))
       expect becomes_true(1s, () => saved_map().contains("BROKEN"))
+      expect saved_map().contains("\nunsettled: s1-3\n")
     })
 
     expect printed == "" and saved_map().contains("promise: kept")
+  })
+}
+
+// Lands a new file ten times a second, so the folder is never quiet and each look finds a change.
+fn keep_busy(tenths: Int) {
+  for count in 0..tenths {
+    write_file("top/noise{count}", "")
+    scenarios.wait(100ms)
+  }
+}
+
+test "a busy folder doesn't put off bad news" with scenarios {
+  with_archive(() => {
+    process = start_watching()
+    remove_file("top/s2-4")
+    keep_busy(35)
+    expect not process.stdout().contains("lost: ")
+    keep_busy(15)
+    expect short(process.stdout())
+      .contains("lost: branch 2, 00:40 to 01:00\nmissing: segment 2/4\n")
+  })
+}
+
+test "a folder that's moved out takes its segments with it" with scenarios {
+  with_archive(() => {
+    write_file("top/late/s", contents(segment(2, 6, place(1, 3))))
+    process = start_watching()
+    printed = news_after(process, () => as_other_program(() => io.rename("top/late", "late")))
+    expect printed.starts_with("lost: branch 2, 01:00 to 01:10\nmissing: segment 2/6\n")
+  })
+}
+
+test "a watcher whose reader has gone takes its map with it" with scenarios {
+  with_archive(() => {
+    process = start_watching()
+    process.close_output()
+    remove_file("top/s2-4")
+    expect process.wait_for_exit(10s) == 2 and read_file("map") is none
   })
 }
 
@@ -315,5 +367,15 @@ test "whatever two programs do at once, the map ends up as a fresh look's" (
     expect_map_is_fresh()
     last_verdict = process.stdout().lines().last_where(line => line.starts_with("promise: "))
     expect last_verdict == saved_map().lines()[1] and process.exit_code() is none
+
+    // What's wrong in the end has been told.
+    for line in saved_map().lines().filter(line => line.starts_with("damaged: ")) {
+      expect process.stdout().lines().has(line)
+    }
+
+    if not short(saved_map()).contains("recoverable: branch 2, 00:40 to 01:") {
+      expect process.stdout().contains("\nlost: branch 2, ")
+      expect ["missing: ", "replaced: "].any(word => process.stdout().contains("\n{word}"))
+    }
   })
 }

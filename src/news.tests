@@ -55,6 +55,12 @@ test "cleaning isn't a loss, even up to the period's first moment" {
     )
 }
 
+test "nor is cleaning that a newer segment has made safe" {
+  cleaned = trunk(["b1-1", "s1-1", "s1-2"])
+  (is_bad, text) = news_of(trunk(["s1-5"]), cleaned)
+  expect not is_bad and text.starts_with("expired: branch 1, 00:15 to 00:35; gained: ")
+}
+
 test "a new segment extends the map, and frees old files" {
   expect news_of(trunk(["s1-5"]), trunk())
     == (
