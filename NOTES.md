@@ -18,6 +18,7 @@
 
 ## Other rules
 - The current branch is the highest-numbered one with a settled file.
+- If a loss comes from a segment being replaced by one with another header, a `replaced` line names it.
 - A damaged file can be a branch's tip, which then isn't recoverable. A backup that lands before its own segment leaves the tip at the segment before.
 - Copies of a segment with the same header all count. If their headers differ, none does.
 - Cleaning counts the period back from the newest recoverable moment that isn't in the future, or from the current tip if that's older. So a stalled archive or a wrong clock doesn't empty it, and nothing is unneeded while nothing is recoverable.
@@ -26,6 +27,7 @@
 - A file whose number comes straight after a file of the period stays, however early it's dated.
 - The files on the far side of a gap stay, in case the missing segment turns up. If a whole branch is missing, all the files of lower branches stay.
 - Gaps that the period doesn't depend on aren't named, and nor is anything before the archive's first file, by branch and then by number.
+- A gap that has been told is told again if its bounds change.
 - Files with no valid header, other databases' files, links and pipes are ignored, and never listed as unneeded. Links aren't followed.
 - Names that start with a dot, and lost+found, are passed over without a word.
 - `unneeded` prints nothing and exits with 2 if anything is unreadable, or if a path has a newline and there's no `--null`.
