@@ -18,7 +18,6 @@ pub fn find_breaks(stored: Archive, needed: [Bool], cutoff: Moment) -> (List<Run
 
   var missing = List<Run>(), misfits = List<Misfit>()
   for index in 0..stored.files.size {
-    invariant gaps.are_absent(stored.files, missing)
     invariant every i in 0..index {
       if needed[i] and not is_reached_from(stored.files, cutoff, i) {
         is_named(stored.files, i, missing, misfits)

@@ -50,7 +50,6 @@ pub proof fn needed_files_suffice(before: Survey, after: Survey) {
     files = before.stored.files
     holders = range_list(0, files.size).filter(i => files[i].place().branch == branch)
     if holders.first_where(i => can_restore(files, [], i, moment)) is some(last) {
-      prove can_restore(files, before.unneeded, last, moment)
       moment_is_copied(files, before.unneeded, after.stored.files, last, moment)
     }
   }
@@ -72,7 +71,6 @@ proof fn moment_is_copied(
   backups =
     range_list(0, files.size).filter(i => files[i].is_backup() and files[i].header.to <= moment)
   if backups.first_where(i => has_chain(files, removed, i, last)) is some(first) {
-    prove files[last].is_sound() and not removed.has(last)
     if others.find_where(other => other.is_sound() and other.header == files[last].header)
         is some(twin) {
       restoring.chain_is_copied(files, removed, others, first, last, twin)

@@ -36,12 +36,6 @@ pub fn files_among(found: [Finding]) -> List<File> {
       any i in 0..at { found[i] == :file(file) }
     }
 
-    invariant every i in 0..at {
-      if found[i] is :file(file) { files.has(file) }
-    }
-
-    invariant if have_distinct_names(found) { files.all_distinct(file => file.name) }
-
     if each is :file(file) { files.push(file) }
   }
 

@@ -99,7 +99,6 @@ pub fn gap_before(stored: Archive, index: Size) -> Gap? {
   var wanted = try file.header.previous_place(), missing = List<Run>()
   loop {
     invariant wanted < file.place()
-    invariant are_absent(stored.files, missing)
     invariant every start: Place {
       if start < file.place() and all_descend_from(stored.files, start) {
         start <= wanted

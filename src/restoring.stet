@@ -55,12 +55,6 @@ pub proof fn copy_is_reached(files: [File], start: Moment, original: Size, twin:
   require files[twin].is_sound() and files[twin].header == files[original].header
   require is_reached_from(files, start, original)
   claim is_reached_from(files, start, twin)
-
-  prove every first in 0..files.size {
-    if files[first].is_backup() and has_chain(files, [], first, original) {
-      has_chain(files, [], first, twin)
-    }
-  }
 }
 
 // Whether the file at `last` holds `moment`, and a chain leads there from a backup that's no later.
@@ -134,7 +128,6 @@ pub proof fn chain_is_copied(
 
   links = range_list(0, files.size).filter(i => can_follow(files[i], files[last]))
   if links.first_where(i => has_chain(files, removed, first, i)) is some(before) {
-    prove 0 <= before < files.size
     prove files[before].is_sound() and not removed.has(before)
     if others.find_where(other => other.is_sound() and other.header == files[before].header)
         is some(link) {

@@ -25,8 +25,6 @@ pub fn needed_files(stored: Archive, cutoff: Moment) -> List<Bool> {
       if needed[i] { has_its_backups(stored.files, needed, i) }
     }
 
-    invariant needs_nothing_superseded(stored.files, needed, cutoff)
-
     if needed[index] { mark(edit needed, supports(stored, index, cutoff)) }
   }
 

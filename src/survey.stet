@@ -94,12 +94,8 @@ pub proof fn promise_that_holds_is_kept(found: Survey, branch: Int, last: Size) 
   claim found.verdict is :kept
 
   files = found.stored.files
-  prove any tip in found.tips { tip.branch == branch }
   if found.tips.last() is some(tip) {
     prove tips.is_tip(files, tip)
-    prove tip.branch == branch
-    prove is_reached(files, last)
-    prove files[tip.file].is_sound() and files[tip.file].header == files[last].header
     restoring.copy_is_reached(files, found.at - found.promise.keep, last, tip.file)
   }
 }

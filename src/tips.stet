@@ -23,7 +23,6 @@ pub fn find_tips(stored: Archive, oldest: [Size?]) -> List<Tip> {
 
   var tips = List<Tip>()
   for index, last in reverse stored.files {
-    invariant every tip in tips { is_safe_back_to_backup(stored.files, tip) }
     invariant every tip in tips { is_tip(stored.files, tip) }
     invariant every i in index..stored.files.size {
       if stored.files[i].is_settled() {
