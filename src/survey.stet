@@ -205,7 +205,12 @@ pub fn Survey.unneeded_names(self) -> List<Text> {
 }
 
 // What couldn't be read may hold part of the period, and need any of the older files.
-pub fn hides_files(strays: [Stray]) -> Bool { strays.any(stray => stray.reason is :unreadable(_)) }
+pub fn hides_files(strays: [Stray]) -> Bool {
+  // The claims about cleaning use this, so a wider test here would let them all off.
+  claim result == any stray in strays { stray.reason is :unreadable(_) }
+
+  strays.any(stray => stray.reason is :unreadable(_))
+}
 
 // Returns the moment from which cleaning counts the period back. If that were the clock's time,
 // then an archive that had stopped receiving files, or a clock that jumped ahead, would leave
