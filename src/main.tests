@@ -1,5 +1,6 @@
 // These tests run the real main on a simulated machine. Its clock is decades past the samples'
 // times, so periods count back from the newest file.
+import file_details
 import io
 import tasks
 import server/scenarios {
@@ -243,6 +244,25 @@ test "a watcher refuses a missing archive, or a map that would do harm" with sce
     expect run_command("watch nowhere {options}").exit_code == 2
     expect run_command("watch top --map top/b1-3 {options}").exit_code == 2
     expect run_command("watch top --map /dev/null {options}").exit_code == 2
+    expect read_file("top/b1-3") == contents(backup(1, 3))
+  })
+}
+
+test "a link that takes the map's place doesn't lead the watcher into the archive" with scenarios {
+  with_archive(() => {
+    as_other_program(() => io.make_folders("out"))
+    process = start_command("watch top --map out/b1-3 {options}")
+    expect becomes_true(5s, () => process.stdout().contains("promise: "))
+    is_folder = each(false, true)
+    as_other_program(() => {
+      link: Path = if is_folder { "out" } else { "out/b1-3" }
+      io.rename(link, "away")
+      file_details.make_symlink(if is_folder { "top" } else { "../top/b1-3" }, link)
+    })
+
+    expect news_after(process, () => remove_file("top/s2-4")).contains("missing: segment 2/4")
+    process.signal(:term)
+    expect process.wait_for_exit(1s) == 143
     expect read_file("top/b1-3") == contents(backup(1, 3))
   })
 }
