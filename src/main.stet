@@ -10,16 +10,14 @@ import ./report
 import ./survey { Period, Promise, Survey }
 import ./watcher
 
-// All that the program ever writes or removes is its map, which it has found to be outside the
-// archive.
+// All that the program ever writes or removes is its map. Those two functions claim that they
+// check it first.
 claim never uses files except [files.read, io.save, io.remove]
 claim never uses programs
-claim never uses io.save except [watcher.run]
-claim never uses io.remove except [watcher.run]
-
-claim before watcher.run(options) {
-  if options.map is some(map) { io.is_within(map, options.source.top) returned false }
-}
+claim never uses io.save except [watcher.save_map]
+claim never uses io.remove except [watcher.remove_map]
+claim never uses watcher.save_map except [watcher.run]
+claim never uses watcher.remove_map except [watcher.run]
 
 // Maps the moments that a folder of database backups and change segments can restore.
 data Options {
@@ -116,16 +114,7 @@ fn print_unneeded(found: Survey, top: Str, listing: Listing) -> u8 {
 
 fn watch(source: Source, promise: Promise, watching: Watching) -> u8 {
   map = watching.map?.path()
-  if map is some(path) {
-    if io.is_within(path, source.top) {
-      return io.report(2, "howfar: the map can't be inside the archive")
-    }
-
-    // The watcher removes its map when it stops, which mustn't happen to a link or a device.
-    if io.stat_no_follow(path) is some(existing) and existing.kind is not :file {
-      return io.report(2, "howfar: the map has to be a regular file")
-    }
-  }
+  if map is some(path) { watcher.check_map(path, source.top) }
 
   options = watcher.Options { source, promise, map, rescan: watching.rescan }
   (_, received) = sockets.until_signal([:int, :term, :hup], 5s, () => watcher.run(options))

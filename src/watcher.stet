@@ -35,18 +35,18 @@ type Scope = touched_files | whole_tree | new_watch
 
 // Watches until the task is canceled. Fails if it can't start, or can't print.
 pub fn run(options: Options) {
-  claim before io.save(path, _, _) { options.map == path }
-  claim before io.remove(path, _) { options.map == path }
+  claim before save_map(given, _) { given == options }
+  claim before remove_map(given) { given == options }
 
   watch_forever(options) catch e {
-    remove_map(options.map)
+    remove_map(options)
 
     // Canceling the task also makes its file calls fail, which isn't worth reporting.
     if tasks.is_canceled() { return }
     fail e
   }
 
-  remove_map(options.map)
+  remove_map(options)
 }
 
 fn watch_forever(options: Options) {
@@ -55,7 +55,7 @@ fn watch_forever(options: Options) {
   var found = Catalog.new(options.source)
   found.scan_patiently()
   first = Survey.of(found.findings(), options.promise, Clock.now())
-  save_map(options.map, first)
+  save_map(options, first)
   io.write_stdout(report.full_report(first))
 
   rescan_at = Clock.monotonic() + options.rescan
@@ -145,11 +145,11 @@ fn Watcher.watch_afresh(edit self) {
 
 fn Watcher.update_map(edit self) {
   @latest = Survey.of(@found.findings(), @options.promise, Clock.now())
-  save_map(@options.map, @latest) catch e {
+  save_map(@options, @latest) catch e {
     if not tasks.is_canceled() { Log.line("howfar: can't save the map: {e}") }
 
     // A full disk mustn't stop the warnings, or leave a map that promises too much.
-    remove_map(@options.map)
+    remove_map(@options)
   }
 }
 
@@ -187,14 +187,47 @@ fn news_text(latest: Survey, update: news.News) -> Text {
   report.as_text([report.time_line(latest)] + update.lines)
 }
 
+pub type BadMap = in_archive | not_file
+
+pub BadMap is Shown {
+  fn text(self) -> LogLine {
+    match self {
+      :in_archive => "the map can't be inside the archive"
+      :not_file => "the map has to be a regular file"
+    }
+  }
+}
+
+// Fails if saving or removing the map would harm the archive at `top`, a link or a device.
+pub fn check_map(map: Path, top: Path) {
+  claim if succeeds {
+    io.is_within(map, top) returned false and any io.stat_no_follow(path) returned found {
+      path == map and if found is some(existing) { existing.kind is :file }
+    }
+  }
+
+  if io.is_within(map, top) { fail BadMap.in_archive }
+  if io.stat_no_follow(map) is some(existing) and existing.kind is not :file {
+    fail BadMap.not_file
+  }
+}
+
 // The map can be made again, so it needn't survive a power cut.
-fn save_map(map: Path?, found: Survey) {
-  if map is some(path) { io.save(path, report.full_report(found), durable: false) }
+fn save_map(options: Options, found: Survey) {
+  claim before io.save(path, _, _) {
+    options.map == path and check_map(path, options.source.top) returned _
+  }
+
+  if options.map is some(path) { io.save(path, report.full_report(found), durable: false) }
 }
 
 // A map that nobody keeps up to date would go on calling moments recoverable.
-fn remove_map(map: Path?) {
-  path = map else return
+fn remove_map(options: Options) {
+  claim before io.remove(path, _) {
+    options.map == path and check_map(path, options.source.top) returned _
+  }
+
+  path = options.map else return
   as_cleanup(() => {
     io.remove(path, durable: false) catch e { Log.line("howfar: can't remove the map: {e}") }
   })
