@@ -35,4 +35,5 @@
 - The map file changes at once. Bad news is printed after twice `--settle`, and only if it's still true, so replacing or moving a file raises no alarm.
 - The passing of time, and changes that Linux doesn't report (as on NFS), are noticed at the next `--rescan`.
 - If the archive goes away, the watcher reports it all as lost and keeps trying. If it runs out of inotify watches, it scans every 5 s. Either of those at the start is an error.
+- If the map's name comes to lead into the archive, or to be a link, the watcher logs that, leaves it alone, and goes on printing.
 - The map file is removed when the watcher stops, or when it can't be saved. After SIGKILL, or while nobody reads the watcher's output, only its `as of` line shows that it's stale.

@@ -267,6 +267,18 @@ test "a link that takes the map's place doesn't lead the watcher into the archiv
   })
 }
 
+test "the map is kept up while the archive's path leads nowhere" with scenarios {
+  with_archive(() => {
+    process = start_watching()
+    _ = news_after(process, () => as_other_program(() => {
+      io.rename("top", "away")
+      file_details.make_symlink("top", "top")
+    }))
+
+    expect saved_map().contains("promise: BROKEN")
+  })
+}
+
 // The saved map without its time, and what a fresh look gives.
 fn expect_map_is_fresh() {
   expect short(saved_map().cut('\n').1 else panic("the map is empty")) == report_without_time()

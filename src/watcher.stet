@@ -198,15 +198,20 @@ pub BadMap is Shown {
   }
 }
 
-// Fails if saving or removing the map would harm the archive at `top`, a link or a device.
+// Fails if saving or removing the map would harm the archive at `top`, a link or a device. Where
+// a path leads can change while the watcher runs.
 pub fn check_map(map: Path, top: Path) {
   claim if succeeds {
-    io.is_within(map, top) returned false and any io.stat_no_follow(path) returned found {
-      path == map and if found is some(existing) { existing.kind is :file }
-    }
+    (io.is_within(map, top) returned false or io.is_within(map, top) failed _)
+      and any io.stat_no_follow(path) returned found {
+        path == map and if found is some(existing) { existing.kind is :file }
+      }
   }
 
-  if io.is_within(map, top) { fail BadMap.in_archive }
+  // If the archive's path leads nowhere, the map has to be able to say so. If the map's own path
+  // does, the next call fails too.
+  is_inside = io.is_within(map, top) catch _ { false }
+  if is_inside { fail BadMap.in_archive }
   if io.stat_no_follow(map) is some(existing) and existing.kind is not :file {
     fail BadMap.not_file
   }
@@ -218,7 +223,10 @@ fn save_map(options: Options, found: Survey) {
     options.map == path and check_map(path, options.source.top) returned _
   }
 
-  if options.map is some(path) { io.save(path, report.full_report(found), durable: false) }
+  path = options.map else return
+  text = report.full_report(found)
+  check_map(path, options.source.top)
+  io.save(path, text, durable: false)
 }
 
 // A map that nobody keeps up to date would go on calling moments recoverable.
@@ -229,6 +237,11 @@ fn remove_map(options: Options) {
 
   path = options.map else return
   as_cleanup(() => {
-    io.remove(path, durable: false) catch e { Log.line("howfar: can't remove the map: {e}") }
+    {
+      check_map(path, options.source.top)
+      io.remove(path, durable: false)
+    } catch e {
+      Log.line("howfar: can't remove the map: {e}")
+    }
   })
 }
