@@ -121,3 +121,30 @@ test "whatever else is there is a stray" {
     Stray { name: "shut/s", reason: :unreadable(:denied) },
   ]
 }
+
+// Scans while another program moves something. A scan yields before each name, so the move comes
+// after about `turns` of them.
+fn Catalog.scan_during_move(edit self, turns: Int, from: Path, to: Path) -> List<Finding> {
+  _ = tasks.all(
+    () => @scan(),
+    () => {
+      for _ in 0..turns { _ = tasks.yield_now() }
+      io.rename(from, to)
+    },
+  )
+
+  @findings()
+}
+
+fn has_segment(found: [Finding], number: header.Number) -> Bool {
+  found.any(each => each is :file(file) and file.header == segment(1, number).header)
+}
+
+test "a folder that's renamed during a scan isn't passed over" {
+  var found = new_catalog()
+  for number, path in ["a/s", "x", "y", "z"] {
+    Fs.files["top/{path}"] = copy contents(segment(1, number)).bytes
+  }
+
+  expect has_segment(found.scan_during_move(2, "top/a", "top/b"), 0)
+}
