@@ -122,14 +122,13 @@ test "whatever else is there is a stray" {
   ]
 }
 
-// Scans while another program moves something. A scan yields before each name, so the move comes
-// after about `turns` of them.
-fn Catalog.scan_during_move(edit self, turns: Int, from: Path, to: Path) -> List<Finding> {
+// Scans while another program moves something. The fake disk takes 2 ms to list a folder.
+fn Catalog.scan_during_move(edit self, delay: Duration, from: Path, to: Path) -> List<Finding> {
   _ = tasks.all(
     () => @scan(),
     () => {
-      for _ in 0..turns { _ = tasks.yield_now() }
-      io.rename(from, to)
+      _ = tasks.sleep(delay)
+      io.rename(from, to, durable: false)
     },
   )
 
@@ -146,5 +145,22 @@ test "a folder that's renamed during a scan isn't passed over" {
     Fs.files["top/{path}"] = copy contents(segment(1, number)).bytes
   }
 
-  expect has_segment(found.scan_during_move(2, "top/a", "top/b"), 0)
+  expect has_segment(found.scan_during_move(1ms, "top/a", "top/b"), 0)
 }
+
+test "whatever is moved within the archive, wherever to and whenever, a scan finds every file" {
+  var found = new_catalog()
+  paths = ["b/c/s", "b/s", "m", "y/s"]
+  for number, path in paths {
+    Fs.files["top/{path}"] = copy contents(segment(1, number)).bytes
+  }
+
+  from = each("b/c/s", "b/c", "b", "m", "y/s", "y")
+  to = each("a", "n", "z", "b/a", "b/c/z", "y/z")
+  if to.starts_with("{from}/") { return }
+
+  seen = found.scan_during_move(1ms * each(0..20), in_top(from), in_top(to))
+  for number in 0..paths.size { expect has_segment(seen, number) }
+}
+
+fn in_top(name: Str) -> Path { system.any_path("top/{name}") }
