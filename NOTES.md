@@ -31,6 +31,7 @@
 - Files with no valid header, other databases' files, links and pipes are ignored, and never listed as unneeded. Links aren't followed.
 - Names that start with a dot, and lost+found, are passed over without a word.
 - `unneeded` prints nothing and exits with 2 if anything is unreadable, or if a path has a newline and there's no `--null`.
+- A look finds a file that's moved within the archive meanwhile, under either name or both. One that's moved twice during the same look can be missed.
 - The first look waits once, for `--settle`, if any file is unsettled.
 - The map file changes at once. Bad news is printed after twice `--settle`, and only if it's still true, so replacing or moving a file raises no alarm.
 - The passing of time, and changes that Linux doesn't report (as on NFS), are noticed at the next `--rescan`.

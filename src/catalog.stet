@@ -53,17 +53,30 @@ pub fn is_hidden(path: Str) -> Bool {
 // Looks at the whole tree. Fails only if the top can't be listed, or the task is canceled.
 pub fn Catalog.scan(edit self) {
   folder = io.Folder.open_to_read(@source.top)
-  var entries = Map<Text, Entry>(), pending = list_paths(folder, "")
+  var entries = Map<Text, Entry>()
+  @add_new_entries(folder, edit entries)
+
+  // A walk can miss what's moved meanwhile, and then the files that it depends on would look
+  // unneeded. The second walk only opens the names that are new.
+  @add_new_entries(folder, edit entries)
+  @replace_entries(entries)
+}
+
+// Walks the tree, and reads each file that isn't in `entries` yet.
+fn Catalog.add_new_entries(self, folder: io.Folder, edit entries: Map<Text, Entry>) {
+  proved require are_keyed_by_name(entries)
+
+  claim are_keyed_by_name(entries)
 
   // `Folder.walk` would give up on a whole folder because of one entry that it couldn't look at.
+  var pending = list_paths(folder, "")
   while pending.pop() is some(path) {
     invariant are_keyed_by_name(entries)
 
+    if entries.has(path) { continue }
     entry = @visit(folder, path, edit pending) catch e { entry_after_failure(path, e) }
     if entry is some(found) { entries[path] = found }
   }
-
-  @replace_entries(entries)
 }
 
 // Scans, and gives the files that have only just landed one chance to settle.

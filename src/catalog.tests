@@ -85,7 +85,7 @@ test "whichever call of a scan fails, each file is found, or something is called
   var found = new_catalog()
   for path in ["s", "a/s", "a/b/s"] { Fs.files["top/{path}"] = copy contents(segment(1, 1)).bytes }
   _ = tasks.sleep(3s)
-  Fs.failing_calls = [each(0..60)]
+  Fs.failing_calls = [each(0..120)]
   found.scan() catch _ { return }
   strays = found.findings().filter_map(f => if f is :stray(stray) { stray } else { none })
   expect strays.all(stray => stray.reason is :unreadable(_))
