@@ -135,6 +135,15 @@ test "nothing is unneeded while a file can't be read" with scenarios {
   })
 }
 
+test "a broken promise doesn't pass for kept when its branch can't be read" with scenarios {
+  with_archive(() => {
+    remove_file("top/s2-4")
+    main_host().edit_disk(disk => disk.denied = ["top/s2-5"])
+    expect report_without_time().starts_with("promise: BROKEN")
+    expect run_command("report top {options}").exit_code == 1
+  })
+}
+
 // Starts a watcher, and waits for its first report.
 fn start_watching(extra: Str = "") -> HostProcess {
   process = start_command("watch top --map map {options} {extra}")
