@@ -83,6 +83,8 @@ pub type Survey {
       and @stored.files[tip.file].header.to <= @at + @promise.max_lag
       and is_current_branch(@stored.files, tip.branch)
   }
+  // Nor is there any file that might say otherwise, if only it could be read.
+  claim if @verdict is :kept { not hides_files(@strays) }
 
 // A promise that holds is called kept. This names no tip, so a wrong choice of one can't excuse it.
 pub proof fn promise_that_holds_is_kept(found: Survey, branch: Int, last: Size) {
