@@ -5,6 +5,7 @@
 - **What makes a backup complete?** Only the header is read, so a file is complete if it has settled and is as long as its header says. Damage inside the body isn't noticed, and nor is a file that was given its full length and then abandoned.
 - **Does the promise cover a branch that a failover left behind?** We took the safe side for each use. Its moments are kept for the whole period, but only the current branch's history decides whether the promise counts as kept.
 - **Is the promise kept if the tip is dated in the future?** One misdated segment would hide a stalled archive until that date. So a tip may be ahead of the clock only by as much as it may be behind (`--max-lag`, and at most `--keep`), and beyond that the promise is broken. The map still shows the times that the headers give.
+- **Is the promise kept if something can't be read?** It may be the current branch, so we say no. An unreadable file that's none of this database's breaks the promise too, until it's moved or its name starts with a dot. The alternative is a third verdict, with exit code 2.
 - **Should a loss be remembered across a restart?** It isn't. If the newest files go while nothing is watching, they leave no gap, and only `--max-lag` notices.
 
 ## Rules that must always hold

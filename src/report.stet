@@ -42,6 +42,7 @@ pub fn promise_line(found: Survey) -> Text {
     :too_short => "promise: BROKEN, the current tip's chain doesn't go back far enough"
     :too_stale => "promise: BROKEN, the current tip is too old"
     :in_future => "promise: BROKEN, the current tip is dated in the future"
+    :unreadable => "promise: BROKEN, part of the archive can't be read"
   }
 }
 

@@ -19,7 +19,14 @@ pub data Promise {
   max_lag: Period,
 }
 
-pub type Verdict = kept | no_files | tip_unreachable | too_short | too_stale | in_future
+pub type Verdict =
+  | kept
+  | no_files
+  | tip_unreachable
+  | too_short
+  | too_stale
+  | in_future
+  | unreadable
 
 pub type Survey {
   pub readonly at: Moment,
@@ -73,7 +80,7 @@ pub type Survey {
   claim @unneeded.is_empty() or any i in 0..@stored.files.size { is_reached(@stored.files, i) }
   claim gaps.are_absent(@stored.files, @missing)
   claim breaks.are_all_named(@stored.files, @cutoff, @missing, @misfits)
-  claim is_right_verdict(@stored.files, @tips.last(), @promise, @at, @verdict)
+  claim is_right_verdict(@stored.files, @strays, @tips.last(), @promise, @at, @verdict)
   // If the promise is called kept, the period has begun by the tip, and has no hole up to there.
   claim if @verdict is :kept {
     @tips.last() is some(tip)
@@ -88,7 +95,7 @@ pub type Survey {
 
 // A promise that holds is called kept. This names no tip, so a wrong choice of one can't excuse it.
 pub proof fn promise_that_holds_is_kept(found: Survey, branch: Int, last: Size) {
-  require last < found.stored.files.size
+  require last < found.stored.files.size and not hides_files(found.strays)
   require is_current_branch(found.stored.files, branch)
   require tips.ends_branch(found.stored.files, branch, found.stored.files[last])
   require is_recent(found.stored.files[last], found.promise, found.at)
@@ -115,6 +122,7 @@ pub spec fn is_recent(tip: File, promise: Promise, now: Moment) -> Bool {
 
 spec fn is_right_verdict(
   files: [File],
+  strays: [Stray],
   current: Tip?,
   promise: Promise,
   now: Moment,
@@ -127,6 +135,7 @@ spec fn is_right_verdict(
     :too_stale => files[tip.file].header.to < now and not is_recent(files[tip.file], promise, now)
     :in_future => files[tip.file].header.to > now and not is_recent(files[tip.file], promise, now)
     :too_short => not is_reached_from(files, now - promise.keep, tip.file)
+    :unreadable => hides_files(strays)
     :kept => is_recent(files[tip.file], promise, now)
       and is_reached_from(files, now - promise.keep, tip.file)
   }
@@ -183,7 +192,7 @@ pub fn Survey.of(found: [Finding], promise: Promise, now: Moment) -> Survey {
   Survey {
     at: now,
     promise,
-    verdict: judge(stored, branch_tips.last(), promise, now),
+    verdict: judge(stored, strays, branch_tips.last(), promise, now),
     unneeded: if hides_files(strays) {
       []
     } else {
@@ -243,7 +252,13 @@ fn end_of_history(stored: Archive, oldest: [Size?], branch_tips: [Tip], now: Mom
   min(newest, stored.files[current.file].header.to)
 }
 
-fn judge(stored: Archive, current: read Tip?, promise: Promise, now: Moment) -> Verdict {
+fn judge(
+  stored: Archive,
+  strays: [Stray],
+  current: read Tip?,
+  promise: Promise,
+  now: Moment,
+) -> Verdict {
   tip = current else return :no_files
   backup = tip.backup else return :tip_unreachable
   allowed = min(promise.max_lag, promise.keep)
@@ -252,5 +267,8 @@ fn judge(stored: Archive, current: read Tip?, promise: Promise, now: Moment) -> 
   // Such a tip would never grow old, so it would hide a stalled archive.
   if stored.files[tip.file].header.to - now > allowed { return :in_future }
   if stored.files[backup].header.to > now - promise.keep { return :too_short }
+
+  // What can't be read may be a newer tip or a higher branch, with no chain to it.
+  if hides_files(strays) { return :unreadable }
   :kept
 }
