@@ -194,6 +194,14 @@ test "a replaced file leaves the map until it settles, but raises no alarm" with
   })
 }
 
+test "replacing the file beyond a gap gives no all-clear" with scenarios {
+  with_archive(() => {
+    remove_file("top/s2-4")
+    process = start_watching()
+    expect news_after(process, () => land(segment(2, 5, place(1, 3)))) == ""
+  })
+}
+
 // Lands a new file ten times a second, so the folder is never quiet and each look finds a change.
 fn keep_busy(tenths: Int) {
   for count in 0..tenths {
