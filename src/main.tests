@@ -14,13 +14,16 @@ const options = "--database shop --keep 20m"
 
 fn land(file: File) { write_file("top/{file.name}", contents(file)) }
 
-// Runs a scene with an archive in top/, whose branch 2 began after segment 1/3.
+// Branch 2 began after segment 1/3.
+fn archive_files() -> List<File> {
+  segments(1, [0, 1, 2, 3, 4]) + segments(2, [4, 5], place(1, 3)) + [backup(1, 1), backup(1, 3)]
+}
+
+// Runs a scene with those files in top/.
 fn with_archive(scene: fn()) {
-  files =
-    segments(1, [0, 1, 2, 3, 4]) + segments(2, [4, 5], place(1, 3)) + [backup(1, 1), backup(1, 3)]
   scenarios.run(main, autostart: false, () => {
     scenarios.move_clock(samples.minute(60) - Clock.now())
-    for file in files { land(file) }
+    for file in archive_files() { land(file) }
     scene()
   })
 }
@@ -199,6 +202,17 @@ test "replacing the file beyond a gap gives no all-clear" with scenarios {
     remove_file("top/s2-4")
     process = start_watching()
     expect news_after(process, () => land(segment(2, 5, place(1, 3)))) == ""
+  })
+}
+
+test "whichever file has gone, replacing another is neither an alarm nor an all-clear"
+    with scenarios {
+  with_archive(() => {
+    var files = archive_files()
+    remove_file("top/{files.remove(each(0..9)).name}")
+    process = start_watching()
+    printed = news_after(process, () => land(files[each(0..8)]))
+    expect ["promise: ", "lost: ", "missing: "].all(word => not printed.contains(word))
   })
 }
 
