@@ -26,7 +26,7 @@ type Watcher {
   latest: Survey,
   // The survey that the output has described so far.
   told: Survey,
-  // If bad news is being held back, this is when it has to be told.
+  // If news is being held back, this is when it has to be told.
   tell_at: MonotonicTime? = none,
 }
 
@@ -156,13 +156,14 @@ fn Watcher.update_map(edit self) {
 fn Watcher.is_news_overdue(self) -> Bool { @tell_at is some(time) and Clock.monotonic() >= time }
 
 // A file that's replaced or moved doesn't count until it has settled again. So bad news waits long
-// enough for that, and is dropped if it's no longer true.
+// enough for that, and is dropped if it's no longer true. So does an all-clear, since the file may
+// be the one that shows a gap.
 fn Watcher.tell(edit self) {
   // News is either printed, or held back with nothing forgotten and its deadline unmoved.
   claim if succeeds {
     update = news.between((old self).told, @latest)
     if @tell_at is some(time) {
-      update.is_bad
+      (update.is_bad or @latest.verdict != @told.verdict)
         and identical(@told, old @told)
         and ((old @tell_at) is none or old @tell_at == time)
     } else {
@@ -172,7 +173,7 @@ fn Watcher.tell(edit self) {
   }
 
   update = news.between(@told, @latest)
-  if update.is_bad {
+  if update.is_bad or @latest.verdict != @told.verdict {
     if @tell_at is none { @tell_at = Clock.monotonic() + @options.source.settle * 2 }
     if not @is_news_overdue() { return }
   }
