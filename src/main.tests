@@ -216,6 +216,20 @@ test "whichever file has gone, replacing another is neither an alarm nor an all-
   })
 }
 
+test "an unneeded file that's overwritten with a needed one is taken off the list" with scenarios {
+  with_archive(() => {
+    process = start_watching()
+    expect process.stdout().contains("\nunneeded: s1-0\n")
+    printed = news_after(process, () => {
+      write_file("top/s1-0", "")
+      scenarios.wait(1s)
+      write_file("top/s1-0", contents(segment(2, 6, place(1, 3))))
+    })
+
+    expect printed.contains("tip 2/6") and printed.lines().has("keep: s1-0")
+  })
+}
+
 // Lands a new file ten times a second, so the folder is never quiet and each look finds a change.
 fn keep_busy(tenths: Int) {
   for count in 0..tenths {
