@@ -44,6 +44,8 @@ pub fn between(before: Survey, after: Survey) -> News {
     result.lines.has(report.promise_line(after)) and (result.is_bad or after.verdict is :kept)
   }
 
+  claim takes_back_names(before, after, result.lines)
+
   proof loss_has_a_cause(before, after)
   (lost, expired) = losses(before, after)
 
@@ -61,6 +63,7 @@ pub fn between(before: Survey, after: Survey) -> News {
 
 fn other_lines(before: Survey, after: Survey, expired: [Span]) -> List<Text> {
   claim if after.verdict != before.verdict { result.has(report.promise_line(after)) }
+  claim takes_back_names(before, after, result)
 
   var lines = expired.map(span => report.span_line("expired", span))
   gained = coverage.lost_spans(after.spans, before.spans)
@@ -204,12 +207,29 @@ fn vanished_line(file: File) -> Text {
   }
 }
 
+// Each name that was listed as unneeded still is, or has a `keep` line, or is known to have gone.
+spec fn takes_back_names(before: Survey, after: Survey, lines: [Text]) -> Bool {
+  every name in before.unneeded_names() {
+    after.unneeded_names().has(name) or lines.has(keep_line(name)) or has_gone(after, name)
+  }
+}
+
+spec fn has_gone(found: Survey, name: Text) -> Bool {
+  (every file in found.stored.files { file.name != name })
+    and (every stray in found.strays { stray.name != name })
+    and not survey.hides_files(found.strays)
+}
+
+fn keep_line(name: Str) -> Text { "keep: {name}" }
+
 fn cleaning_lines(before: Survey, after: Survey) -> List<Text> {
+  claim takes_back_names(before, after, result)
+
   had = before.unneeded_names()
   has = after.unneeded_names()
   withdrawn = Set.of(added(has, had))
   needed_again = after.stored.files.filter(file => withdrawn.has(file.name))
-  needed_again.map(file => "keep: {file.name}") + added(had, has).map(name => "unneeded: {name}")
+  needed_again.map(file => keep_line(file.name)) + added(had, has).map(name => "unneeded: {name}")
 }
 
 fn added<T: Key + Copy>(before: [T], after: [T]) -> List<T> {
