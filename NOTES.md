@@ -28,6 +28,7 @@
 - A file whose number comes straight after a file of the period stays, however early it's dated.
 - The files on the far side of a gap stay, in case the missing segment turns up. If a whole branch is missing, all the files of lower branches stay.
 - Gaps that the period doesn't depend on aren't named, and nor is anything before the archive's first file, by branch and then by number.
+- An `unneeded` line is about the file that had the name then. If that goes and the name comes back later, there's no `keep` line, so remove files by the `unneeded` command and not by the news.
 - A gap that has been told is told again if its bounds change.
 - Files with no valid header, other databases' files, links and pipes are ignored, and never listed as unneeded. Links aren't followed.
 - Names that start with a dot, and lost+found, are passed over without a word.

@@ -227,9 +227,14 @@ fn cleaning_lines(before: Survey, after: Survey) -> List<Text> {
 
   had = before.unneeded_names()
   has = after.unneeded_names()
-  withdrawn = Set.of(added(has, had))
-  needed_again = after.stored.files.filter(file => withdrawn.has(file.name))
-  needed_again.map(file => keep_line(file.name)) + added(had, has).map(name => "unneeded: {name}")
+  withdrawn = added(has, had)
+
+  // A file that has lost its header, or is in a folder that can't be read, may be needed next.
+  present =
+    Set.of(after.stored.files.map(file => file.name) + after.strays.map(stray => stray.name))
+  may_be_hidden = survey.hides_files(after.strays)
+  kept = withdrawn.filter(name => may_be_hidden or present.has(name))
+  kept.map(name => keep_line(name)) + added(had, has).map(name => "unneeded: {name}")
 }
 
 fn added<T: Key + Copy>(before: [T], after: [T]) -> List<T> {
