@@ -276,6 +276,14 @@ test "the promise breaks as time passes with no new segment" with scenarios {
   })
 }
 
+test "a stall is told when --max-lag runs out, and not at the next rescan" with scenarios {
+  with_archive(() => {
+    process = start_watching("--max-lag 30s")
+    expect news_after(process, () => scenarios.wait(30s))
+      == "promise: BROKEN, the current tip is too old"
+  })
+}
+
 test "a watcher that's stopped takes its map with it" with scenarios {
   with_archive(() => {
     process = start_watching()
