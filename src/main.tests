@@ -284,6 +284,36 @@ test "a stall is told when --max-lag runs out, and not at the next rescan" with 
   })
 }
 
+test "as time alone goes by, the map's verdict keeps up with a fresh look's" with scenarios {
+  with_archive(() => {
+    // The tip starts out in the future, then its chain is too short, and in the end it's too old.
+    scenarios.move_clock(-8m)
+    limits = "--database shop --keep 43m --max-lag 5m"
+    process = start_command("watch top --map map --rescan 1h {limits}")
+    var verdicts = List<Text>()
+    scenarios.wait(30s)
+    for _ in 0..15 {
+      verdict = run_command("report top {limits}").stdout.lines()[1]
+      expect saved_map().lines()[1] == verdict
+      verdicts.push_unique(verdict)
+      scenarios.wait(1m)
+    }
+
+    expect verdicts.size == 4
+    told = process.stdout().lines().filter(line => line.starts_with("promise: ")).join("\n")
+    expect told == verdicts.join("\n")
+  })
+}
+
+test "a segment that Linux doesn't report is looked for before a stall is told" with scenarios {
+  with_archive(() => {
+    process = start_watching("--max-lag 1m")
+    next = contents(with_times(segment(2, 6, place(1, 3)), 60, 61))
+    main_host().edit_disk(disk => { disk.files["top/s2-6"] = copy next.bytes })
+    expect not news_after(process, () => scenarios.wait(1m)).contains("promise: ")
+  })
+}
+
 test "a watcher that's stopped takes its map with it" with scenarios {
   with_archive(() => {
     process = start_watching()
