@@ -36,7 +36,8 @@
 - A look finds a file that's moved within the archive meanwhile, under either name or both. One that's moved twice during the same look can be missed.
 - The first look waits once, for `--settle`, if any file is unsettled.
 - The map file changes at once. Bad news or a change to the promise is printed after twice `--settle`, and only if it's still true, so replacing or moving one file gives neither an alarm nor an all-clear.
-- The passing of time, and changes that Linux doesn't report (as on NFS), are noticed at the next `--rescan`.
+- If time alone changes the verdict, the watcher looks at every file within a second. What time does to the `unneeded` and `missing` lines waits for the next change or `--rescan`.
+- Changes that Linux doesn't report, as on NFS, are noticed at the next `--rescan`. So is a change to a file that's made through another hard link, even one in the archive.
 - If the archive goes away, the watcher reports it all as lost and keeps trying. If it runs out of inotify watches, it scans every 5 s. Either of those at the start is an error.
 - If the map's name comes to lead into the archive, or to be a link, the watcher logs that, leaves it alone, and goes on printing.
 - The map file is removed when the watcher stops, or when it can't be saved. After SIGKILL, or while nobody reads the watcher's output, only its `as of` line shows that it's stale.

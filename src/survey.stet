@@ -208,6 +208,11 @@ pub fn Survey.of(found: [Finding], promise: Promise, now: Moment) -> Survey {
   }
 }
 
+// Returns the verdict at another time, if no file has changed.
+pub fn Survey.verdict_at(self, now: Moment) -> Verdict {
+  judge(@stored, @strays, @tips.last(), @promise, now)
+}
+
 pub fn Survey.unneeded_names(self) -> List<Text> {
   claim result.size == @unneeded.size
   claim every at, index in @unneeded { result[at] == @stored.files[index].name }

@@ -14,6 +14,10 @@ pub data Options { source: Source, promise: Promise, map: Path?, rescan: Duratio
 // Changes are gathered for this long, and unsettled files are looked at this often.
 const tick = 200ms
 
+// How often to ask whether the time has changed the verdict. A timer for that moment would miss a
+// clock that's set, or a machine that sleeps.
+const clock_interval = 1s
+
 // How often to try again while the archive can't be watched.
 const retry_interval = 5s
 
@@ -78,7 +82,7 @@ fn is_skipped(path: [u8], _is_folder: Bool) -> Bool {
 }
 
 fn Watcher.wait_for_changes(edit self) -> Scope {
-  var scope = Scope.touched_files, deadline = @rescan_at
+  var scope = Scope.touched_files, deadline = min(@rescan_at, Clock.monotonic() + clock_interval)
   if @found.has_unsettled() or @tell_at is not none { deadline = Clock.monotonic() + tick }
   while Clock.monotonic() < deadline and not tasks.is_canceled() {
     changes = @next_changes(deadline - Clock.monotonic()) catch _ {
@@ -100,7 +104,11 @@ fn Watcher.wait_for_changes(edit self) -> Scope {
     deadline = min(deadline, Clock.monotonic() + tick)
   }
 
-  if Clock.monotonic() >= @rescan_at { :new_watch } else { scope }
+  if Clock.monotonic() >= @rescan_at { return :new_watch }
+
+  // Before an archive is called stalled, look for segments that Linux hasn't reported.
+  is_outdated = @latest.verdict_at(Clock.now()) != @latest.verdict
+  if is_outdated and scope is :touched_files { :whole_tree } else { scope }
 }
 
 fn Watcher.next_changes(edit self, wait: Duration) -> List<unix.Change> {
