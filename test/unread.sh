@@ -41,3 +41,11 @@ fill_pipe
 segment 6 > top/s6
 wait_for map 'tip 1/6'
 expect_no_stale_map
+
+# The reader never starts, so it's the first report that's stuck.
+make_archive
+mkfifo pipe
+exec 4<> pipe
+fill_pipe
+start_unread_watcher
+expect_no_stale_map
