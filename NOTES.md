@@ -40,4 +40,4 @@
 - Changes that Linux doesn't report, as on NFS, are noticed at the next `--rescan`. So is a change to a file that's made through another hard link, even one in the archive.
 - If the archive goes away, the watcher reports it all as lost and keeps trying. If it runs out of inotify watches, it scans every 5 s. Either of those at the start is an error.
 - If the map's name comes to lead into the archive, or to be a link, the watcher logs that, leaves it alone, and goes on printing.
-- The map file is removed when the watcher stops, or when it can't be saved. After SIGKILL, or while nobody reads the watcher's output, only its `as of` line shows that it's stale.
+- The map file is removed when the watcher stops, when it can't be saved, and while a print has waited more than 5 s for its reader. After SIGKILL, SIGQUIT or a crash, only its `as of` line shows that it's stale.

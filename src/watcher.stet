@@ -18,6 +18,9 @@ const tick = 200ms
 // clock that's set, or a machine that sleeps.
 const clock_interval = 1s
 
+// How long a print may wait for its reader before the map is taken away.
+const max_print_wait = 5s
+
 // How often to try again while the archive can't be watched.
 const retry_interval = 5s
 
@@ -41,6 +44,7 @@ type Scope = touched_files | whole_tree | new_watch
 pub fn run(options: Options) {
   claim before save_map(given, _) { given == options }
   claim before remove_map(given) { given == options }
+  claim never uses io.write_stdout except [Watcher.print]
 
   watch_forever(options) catch e {
     remove_map(options)
@@ -60,10 +64,10 @@ fn watch_forever(options: Options) {
   found.scan_patiently()
   first = Survey.of(found.findings(), options.promise, Clock.now())
   save_map(options, first)
-  io.write_stdout(report.full_report(first))
 
   rescan_at = Clock.monotonic() + options.rescan
   var watcher = Watcher { options, found, tree, rescan_at, latest: first, told: first }
+  watcher.print(report.full_report(first))
   loop {
     scope = watcher.wait_for_changes()
     has_changed = watcher.look(scope)
@@ -189,7 +193,30 @@ fn Watcher.tell(edit self) {
   @tell_at = none
   @told = @latest
   if update.lines.is_empty() { return }
-  io.write_stdout(news_text(@latest, update))
+  @print(news_text(@latest, update))
+}
+
+// Nothing is watched while a print waits for its reader. If that takes long, the map is removed,
+// and comes back with the next look.
+fn Watcher.print(edit self, text: Str) {
+  claim if succeeds { io.printed() == text.bytes }
+
+  (failure, was_stuck) = tasks.race(() => failure_to_print(text), () => remove_map_later(@options))
+  if failure is some(e) { fail e }
+  if was_stuck { @rescan_at = Clock.monotonic() }
+}
+
+fn failure_to_print(text: Str) -> io.Error? {
+  io.write_stdout(text) catch e { return e }
+  none
+}
+
+// Runs until it's canceled. Returns whether it got as far as removing the map.
+fn remove_map_later(options: Options) -> Bool {
+  if tasks.sleep(max_print_wait) is not :woke { return false }
+  remove_map(options)
+  _ = tasks.sleep(forever)
+  true
 }
 
 fn news_text(latest: Survey, update: news.News) -> Text {
