@@ -155,6 +155,13 @@ fn read_entry(source: Source, folder: io.Folder, path: Str, known: read Entry?) 
 
   claim if succeeds { result.finding.name() == path }
 
+  // A header that has just been read only counts if the file's stamp was still the same afterward.
+  claim if succeeds and not result.finding.is_unsettled() {
+    after io.File.read_exact(_, _, _) returned _ {
+      any stamp_of(_) returned later { result.seen?.stamp == later }
+    }
+  }
+
   // The calls below never wait, so without this a signal wouldn't be noticed until a long scan
   // ended.
   if not tasks.yield_now() { fail folder.error(path, :canceled) }

@@ -392,6 +392,21 @@ test "a change that Linux doesn't report is found by the rescan" with scenarios 
   })
 }
 
+test "folder events don't put off renewing the watch" with scenarios {
+  with_archive(() => {
+    as_other_program(() => for count in 0..8 { io.make_folders("top/{count}") })
+    process = start_watching("--rescan 1m")
+
+    // Only a new watch needs more of them, so its failure shows when it was made.
+    main_host().edit_disk(disk => disk.max_watches = 0)
+    for count in 0..8 {
+      scenarios.wait(9s)
+      expect process.stderr().contains("can't watch for now") == (count >= 6)
+      as_other_program(() => io.remove("top/{count}"))
+    }
+  })
+}
+
 test "with no watches left, the watcher falls back on scanning" with scenarios {
   with_archive(() => {
     process = start_watching()
