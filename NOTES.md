@@ -6,6 +6,8 @@
 - **Does the promise cover a branch that a failover left behind?** We took the safe side for each use. Its moments are kept for the whole period, but only the current branch's history decides whether the promise counts as kept.
 - **Is the promise kept if the tip is dated in the future?** One misdated segment would hide a stalled archive until that date. So a tip may be ahead of the clock only by as much as it may be behind (`--max-lag`, and at most `--keep`), and beyond that the promise is broken. The map still shows the times that the headers give.
 - **Is the promise kept if something can't be read?** It may be the current branch, so we say no. An unreadable file that's none of this database's breaks the promise too, until it's moved or its name starts with a dot. The alternative is a third verdict, with exit code 2.
+- **Should `unneeded` refuse while a file is landing and has no header yet?** It doesn't, or an empty lock file would stop all cleaning. But if that's the only file of its branch in the period, the older files that it will need can be listed.
+- **Should each replaced file get its own wait before an alarm?** There's one wait, from the first bad news, so that a busy folder can't put it off. A file that's unsettled just as that ends is told as `lost`, and then as `gained`. And what both lands and goes during the wait isn't told at all.
 - **Should a loss be remembered across a restart?** It isn't. If the newest files go while nothing is watching, they leave no gap, and only `--max-lag` notices.
 
 ## Rules that must always hold
@@ -34,6 +36,7 @@
 - Names that start with a dot, and lost+found, are passed over without a word.
 - `unneeded` prints nothing and exits with 2 if anything is unreadable, or if a path has a newline and there's no `--null`.
 - A look finds a file that's moved within the archive meanwhile, under either name or both. One that's moved twice during the same look can be missed.
+- If a program opens a settled file for writing and changes nothing, the watcher goes on counting it, though `report` doesn't.
 - The first look waits once, for `--settle`, if any file is unsettled.
 - The map file changes at once. Bad news or a change to the promise is printed after twice `--settle`, and only if it's still true, so replacing or moving one file gives neither an alarm nor an all-clear.
 - If time alone changes the verdict, the watcher looks at every file within a second. What time does to the `unneeded` and `missing` lines waits for the next change or `--rescan`.
