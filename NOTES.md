@@ -1,14 +1,8 @@
 # Notes
 
 ## Open questions about the spec
-- **What is in a header?** SPEC.md names no format, so README.md defines one: a line of text. A service with another format needs another `src/header.stet`.
-- **What makes a backup complete?** Only the header is read, so a file is complete if it has settled and is as long as its header says. Damage inside the body isn't noticed, and nor is a file that was given its full length and then abandoned.
-- **Does the promise cover a branch that a failover left behind?** We took the safe side for each use. Its moments are kept for the whole period, but only the current branch's history decides whether the promise counts as kept.
-- **Is the promise kept if the tip is dated in the future?** One misdated segment would hide a stalled archive until that date. So a tip may be ahead of the clock only by as much as it may be behind (`--max-lag`, and at most `--keep`), and beyond that the promise is broken. The map still shows the times that the headers give.
-- **Is the promise kept if something can't be read?** It may be the current branch, so we say no. An unreadable file that's none of this database's breaks the promise too, until it's moved or its name starts with a dot. The alternative is a third verdict, with exit code 2.
-- **Should `unneeded` refuse while a file is landing and has no header yet?** It doesn't, or an empty lock file would stop all cleaning. But if that's the only file of its branch in the period, the older files that it will need can be listed.
-- **Should each replaced file get its own wait before an alarm?** There's one wait, from the first bad news, so that a busy folder can't put it off. A file that's unsettled just as that ends is told as `lost`, and then as `gained`. And what both lands and goes during the wait isn't told at all.
-- **Should a loss be remembered across a restart?** It isn't. If the newest files go while nothing is watching, they leave no gap, and only `--max-lag` notices.
+- **What is a branch's history if two promotions took its number?** Their files differ in `parent`. `plan` uses only those that agree with the branch point that `report` shows, since the others would break rule 2. So it can refuse a moment that the map lists under that number. If the tip, or the segment that a later branch began after, is sound and names another branch point, that one is followed, as `report`'s own chain does.
+- **Does "the whole gap" reach back past the backup?** If the newest backup was itself taken in the gap, `plan` names the gap from that backup's own segment on. The segments before it wouldn't help.
 
 ## Rules that must always hold
 1. A moment is called recoverable only if a complete backup and an unbroken chain of segments lead to it.
@@ -18,8 +12,14 @@
 5. When coverage is lost I'm told, and told which segment to look for.
 6. Once the folder is quiet, the watcher's map is what a fresh look would give, whatever happened on the way.
 7. The program never changes or removes anything in the archive.
+8. A plan is one complete backup and an unbroken chain of sound segments that leads to my moment, in the history that I asked for.
+9. If there is such a chain, I get a plan, from the newest backup that has one, unless the command refuses.
+10. A segment that `plan` tells me to look for is in that history, and has no sound file.
 
 ## Other rules
+- Only a file's header and size are checked. Damage inside the body isn't noticed, and nor is a file that was given its full length and then abandoned.
+- A branch that a failover left behind keeps its moments for the whole period, but only the current branch's history decides whether the promise is kept.
+- An unreadable file breaks the promise even if it's none of this database's, until it's moved or its name starts with a dot.
 - The current branch is the highest-numbered one with a settled file.
 - If a loss comes from a segment being replaced by one with another header, a `replaced` line names it.
 - A damaged file can be a branch's tip, which then isn't recoverable. A backup that lands before its own segment leaves the tip at the segment before.
@@ -35,12 +35,21 @@
 - Files with no valid header, other databases' files, links and pipes are ignored, and never listed as unneeded. Links aren't followed.
 - Names that start with a dot, and lost+found, are passed over without a word.
 - `unneeded` prints nothing and exits with 2 if anything is unreadable, or if a path has a newline and there's no `--null`.
+- `unneeded` doesn't refuse for a file that's landing and has no header yet. If that's the only file of its branch in the period, the older files that it will need can be listed.
 - A look finds a file that's moved within the archive meanwhile, under either name or both. One that's moved twice during the same look can be missed.
 - If a program opens a settled file for writing and changes nothing, the watcher goes on counting it, though `report` doesn't.
 - The first look waits once, for `--settle`, if any file is unsettled.
 - The map file changes at once. Bad news or a change to the promise is printed after twice `--settle`, and only if it's still true, so replacing or moving one file gives neither an alarm nor an all-clear.
+- That wait runs from the first bad news. A file that's unsettled just as it ends is told as `lost`, and then as `gained`. What both lands and goes during the wait isn't told.
+- A loss isn't remembered across a restart. If the newest files go while nothing is watching, only `--max-lag` notices.
 - If time alone changes the verdict, the watcher looks at every file within a second. What time does to the `unneeded` and `missing` lines waits for the next change or `--rescan`.
 - Changes that Linux doesn't report, as on NFS, are noticed at the next `--rescan`. So is a change to a file that's made through another hard link, even one in the archive.
 - If the archive goes away, the watcher reports it all as lost and keeps trying. If it runs out of inotify watches, it scans every 5 s. Either of those at the start is an error.
 - If the map's name comes to lead into the archive, or to be a link, the watcher logs that, leaves it alone, and goes on printing.
 - The map file is removed when the watcher stops, when it can't be saved, and while a print has waited more than 5 s for its reader. After SIGKILL, SIGQUIT or a crash, only its `as of` line shows that it's stale.
+- A branch's history is its own files, then its parent's up to the branch point, and so on back. It stops at an ancestor that has no settled file, or that began after the point where its child left it, since nothing shows where that came from.
+- A plan starts from the newest backup that works, and then has the fewest files. Other ties go to the first path in byte order, starting with the backup's.
+- A plan for `tip` ends with the tip that `report` shows, even if an earlier file ends at the same time. If that tip can't be restored but its time can, `earlier` is that same time.
+- `plan` warns if `unneeded` would list any of its files. So it doesn't while something is unreadable.
+- With no plan, the `missing` lines run from the history's newest sound backup that's no later than the moment, to the end of the gap that the moment is in, however old they are. None is numbered after the tip, and there are none without such a backup. If the tip is a backup, its own segment can be named.
+- `plan` prints nothing and exits with 2 for a bad moment, a `--branch` with no settled file, or a newline in one of its paths without `--null`. So it does if anything is unreadable, unless it's given both a branch and a time. Otherwise an archive with no settled file gives 1.
