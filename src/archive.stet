@@ -103,6 +103,30 @@ fn disputed_places(files: [File]) -> Set<Place> {
   disputed
 }
 
+// Returns the same archive with only some of its files. Each keeps its flaw, even if the file that
+// contradicts it is left out.
+pub fn Archive.only(self, is_wanted: fn(File) -> Bool) -> Archive {
+  claim every file in result.files { @files.has(file) and is_wanted(file) }
+  claim every file in @files {
+    if is_wanted(file) { result.files.has(file) }
+  }
+
+  var files = List<File>()
+  for at, file in @files {
+    invariant every kept in files {
+      is_wanted(kept) and any i in 0..at { @files[i] == kept }
+    }
+
+    invariant every later in 0..files.size {
+      every earlier in 0..later { is_in_order(files[earlier], files[later]) }
+    }
+
+    if is_wanted(file) { files.push(file) }
+  }
+
+  Archive { files }
+}
+
 // Returns the range of indexes of the files at a place. If there are none, it's empty, and lies
 // where they would go.
 pub fn Archive.range_at(self, place: Place) -> (Size, Size) {

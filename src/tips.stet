@@ -54,6 +54,21 @@ pub fn find_tips(stored: Archive, oldest: [Size?]) -> List<Tip> {
   tips.reversed()
 }
 
+// Returns none if the branch has no settled file. `tips` comes from `find_tips`.
+pub fn tip_of(tips: [Tip], branch: Int) -> Tip? {
+  proved require every later in 0..tips.size {
+    every earlier in 0..later { tips[earlier].branch < tips[later].branch }
+  }
+
+  claim if result is some(tip) { tips.has(tip) and tip.branch == branch }
+  claim every tip in tips {
+    if tip.branch == branch { result == tip }
+  }
+
+  tip = try tips.get(tips.partition_point(each => each.branch < branch))
+  if tip.branch == branch { tip } else { none }
+}
+
 // Chooses the file that stands for a branch's tip, given the index of its last settled file.
 fn tip_file(stored: Archive, oldest: [Size?], index: Size) -> Size {
   proved require chains.are_oldest_backups(stored.files, oldest)

@@ -1,0 +1,49 @@
+import ./chains
+import ./samples { backup, place, segment, segments }
+
+fn history_of(files: [File], branch: Int) -> History {
+  whole = Archive.of(files)
+  branch_tips = tips.find_tips(whole, chains.oldest_backups(whole))
+  History.of(whole, branch_tips, tips.tip_of(branch_tips, branch) else panic("no such branch"))
+}
+
+fn names_in(files: [File], branch: Int) -> Text {
+  history_of(files, branch).stored.files.map(file => file.name).join(" ")
+}
+
+fn trunk() -> List<File> { segments(1, [1, 2, 3, 4]) + [backup(1, 2), backup(1, 3)] }
+
+test "a history has its own files, and each ancestor's up to the branch point" {
+  files = trunk()
+    + segments(2, [3, 4], place(1, 2))
+    + [segment(3, 2, place(1, 1)), segment(4, 4, place(2, 3)), backup(4, 5, place(2, 3))]
+  expect names_in(files, 1) == "s1-1 b1-2 s1-2 b1-3 s1-3 s1-4"
+  expect names_in(files, 2) == "s1-1 b1-2 s1-2 s2-3 s2-4"
+  expect names_in(files, 3) == "s1-1 s3-2"
+  expect names_in(files, 4) == "s1-1 b1-2 s1-2 s2-3 s4-4 b4-5"
+}
+
+test "an ancestor's later files show where it began, but unsettled ones don't" {
+  child = segment(3, 4, place(2, 3))
+  later = segment(2, 5, place(1, 1))
+  expect names_in(trunk() + [child, later], 3) == "s1-1 s3-4"
+  expect names_in(trunk() + [child, File { ..later, flaw: :unsettled }], 3) == "s3-4"
+  expect names_in(trunk() + [child], 3) == "s3-4"
+}
+
+test "another promotion with the same number is no part of it" {
+  files = trunk() + segments(2, [2, 3], place(1, 1)) + [segment(2, 5, place(1, 4))]
+  expect names_in(files, 2) == "s1-1 b1-2 s1-2 b1-3 s1-3 s1-4 s2-5"
+  expect names_in(files + [segment(3, 4, place(2, 3))], 3) == "s1-1 s2-2 s2-3 s3-4"
+  expect names_in(files + [segment(3, 5, place(2, 4))], 3) == "s3-5"
+}
+
+test "a damaged copy with another parent doesn't cut the tip off" {
+  rival = File { ..segment(2, 3, place(1, 1)), name: "z", flaw: :wrong_size(0) }
+  expect names_in(trunk() + [segment(2, 3, place(1, 2)), rival], 2) == "s1-1 b1-2 s1-2 s2-3"
+}
+
+test "a segment is still contradicted when its rival is left out" {
+  files = [segment(2, 3, place(1, 1)), segment(2, 3, place(1, 2)), segment(2, 4, place(1, 2))]
+  expect history_of(files, 2).stored.files.map(file => file.flaw) == [some(:contradicted), none]
+}
