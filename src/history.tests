@@ -1,11 +1,4 @@
-import ./chains
-import ./samples { backup, place, segment, segments }
-
-fn history_of(files: [File], branch: Int) -> History {
-  whole = Archive.of(files)
-  branch_tips = tips.find_tips(whole, chains.oldest_backups(whole))
-  History.of(whole, branch_tips, tips.tip_of(branch_tips, branch) else panic("no such branch"))
-}
+import ./samples { backup, history_of, place, segment, segments }
 
 fn names_in(files: [File], branch: Int) -> Text {
   history_of(files, branch).stored.files.map(file => file.name).join(" ")

@@ -1,7 +1,10 @@
 // Files for tests. Times are in minutes, and segment N runs from 10 N to 10 N + 10.
 import ./archive { Archive, File }
+import ./chains
 import ./findings { Finding }
 import ./header { Header, Number, Place }
+import ./history { History }
+import ./tips
 
 pub fn minute(count: Int) -> Moment { Moment.from_seconds(count * 60) }
 
@@ -40,6 +43,12 @@ pub fn with_times(file: File, from: Int, to: Int) -> File {
 }
 
 pub fn as_findings(files: [File]) -> List<Finding> { files.map(file => Finding.file(file)) }
+
+pub fn history_of(files: [File], branch: Int) -> History {
+  whole = Archive.of(files)
+  branch_tips = tips.find_tips(whole, chains.oldest_backups(whole))
+  History.of(whole, branch_tips, tips.tip_of(branch_tips, branch) else panic("no such branch"))
+}
 
 pub fn names_of(stored: Archive, indexes: [Size]) -> Text {
   indexes.map(index => stored.files[index].name).join(" ")
