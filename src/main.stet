@@ -1,13 +1,18 @@
-// howfar watch|report|unneeded ARCHIVE --database NAME --keep DURATION
+// howfar watch|report|unneeded|plan ARCHIVE --database NAME --keep DURATION
 //
-// Exits with 0 if the promise is kept, 1 if it's broken, and 2 if the command couldn't do its job.
+// Exits with 1 if the promise is broken or there's no plan, and 2 if the command couldn't do its
+// job.
 import cli
 import io
 import sockets
 import system
 import ./catalog { Catalog, Source }
+import ./header { Number }
+import ./history { History }
+import ./planning { Goal }
 import ./report
 import ./survey { Period, Promise, Survey }
+import ./tips
 import ./watcher
 
 // All that the program ever writes or removes is its map. Those two functions claim that they
@@ -32,6 +37,8 @@ type Command =
   | watch(archive: cli.File, Watching)  // print the map, and then each change to it
   | report(archive: cli.File)  // print the map once, and exit with 1 if the promise is broken
   | unneeded(archive: cli.File, Listing)  // print the paths of the files that can be removed
+  // print the paths of the files that restore a moment, in order
+  | plan(archive: cli.File, Request)
 
 data Watching {
   map: cli.File?,         // keep the whole map in this file while watching
@@ -46,6 +53,16 @@ data Listing {
 }
 
 Listing is cli.Cli { null as "-0 --null" }
+
+data Request {
+  to: Goal,         // a time as in the headers, or tip
+  branch: Number?,  // the branch whose history to restore (default: the current one)
+  null: Bool,       // end each path with a NUL, for xargs -0
+}
+
+Request is cli.Cli {
+  to as "--to MOMENT", branch as "--branch N", null as "-0 --null"
+}
 
 Options is cli.Cli {
   database as "--database NAME"
@@ -69,13 +86,29 @@ fn survey_once(source: Source, promise: Promise) -> Survey {
   Survey.of(found.findings(), promise, Clock.now())
 }
 
+fn path_of(top: Str, name: Str) -> Text { "{top.trim_suffix("/")}/{name}" }
+
+// A reader would take each half of a path with a newline for a file.
+fn would_split(paths: [Text], null: Bool) -> Bool {
+  not null and paths.any(path => path.contains("\n"))
+}
+
+fn refuse_newline() -> u8 {
+  io.report(2, "howfar: a path has a newline in it, so use --null")
+}
+
+fn print_paths(paths: [Text], null: Bool) {
+  ending = if null { "\0" } else { "\n" }
+  io.with_stdout(add => for path in paths { add(system.raw_name_bytes(path + ending)) })
+}
+
 fn unneeded_paths(found: Survey, top: Str) -> List<Text> {
   claim result.size == found.unneeded.size
   claim every at, index in found.unneeded {
     result[at] == top.trim_suffix("/") + "/" + found.stored.files[index].name
   }
 
-  found.unneeded_names().map(name => "{top.trim_suffix("/")}/{name}")
+  found.unneeded_names().map(name => path_of(top, name))
 }
 
 fn print_unneeded(found: Survey, top: Str, listing: Listing) -> u8 {
@@ -101,14 +134,108 @@ fn print_unneeded(found: Survey, top: Str, listing: Listing) -> u8 {
   }
 
   paths = unneeded_paths(found, top)
+  if would_split(paths, listing.null) { return refuse_newline() }
+  print_paths(paths, listing.null)
+  0
+}
 
-  // A reader would take each half of such a path for a file to remove.
-  if not listing.null and paths.any(path => path.contains("\n")) {
-    return io.report(2, "howfar: a path has a newline in it, so use --null")
+fn plan(found: Survey, top: Str, request: Request) -> u8 {
+  // It uses the history that was asked for, and doesn't guess while something is unreadable.
+  claim before plan_in(line, _, asked) {
+    asked == request
+      and (if request.branch is some(branch) {
+        line.branch == branch
+      } else {
+        survey.is_current_branch(found.stored.files, line.branch)
+      })
+      and if survey.hides_files(found.strays) {
+        request.branch is not none and request.to is not :tip
+      }
   }
 
-  ending = if listing.null { "\0" } else { "\n" }
-  io.with_stdout(add => for path in paths { add(system.raw_name_bytes(path + ending)) })
+  // Those are the only reasons not to look for a plan.
+  claim if plan_in never called {
+    io.printed() == []
+      and succeeds
+      and if survey.hides_files(found.strays) and (request.branch is none or request.to is :tip) {
+        result == 2
+      } else if request.branch is some(branch) {
+        result == 2 and every file in found.stored.files { not tips.is_settled_on(file, branch) }
+      } else {
+        result == 1 and every file in found.stored.files { not file.is_settled() }
+      }
+  }
+
+  if survey.hides_files(found.strays) and (request.branch is none or request.to is :tip) {
+    return io.report(
+      2,
+      "howfar: part of the archive can't be read, and may hide a newer branch or tip, so give both --branch and a time",
+    )
+  }
+
+  branch = request.branch
+    else found.tips.last()?.branch
+    else return io.report(
+      1,
+      "howfar: nothing can be restored, since no backup or segment has settled",
+    )
+  tip = tips.tip_of(found.tips, branch)
+    else return io.report(2, "howfar: branch {branch} has no settled file")
+  plan_in(History.of(found.stored, found.tips, tip), top, request)
+}
+
+fn plan_in(line: History, top: Str, request: Request) -> u8 {
+  claim if succeeds {
+    any planning.find_plan(searched, goal) returned answer {
+      searched == line
+        and goal == request.to
+        and if answer is some(chain) {
+          any print_plan(shown, files, base, asked) returned code {
+            (shown, files, base, asked, code) == (line, chain, top, request, result)
+          }
+        } else {
+          result == 1 and io.printed() == []
+        }
+    }
+  }
+
+  if planning.find_plan(line, request.to) is some(chain) {
+    return print_plan(line, chain, top, request)
+  }
+
+  io.print_error(report.no_plan_line(line, request.to))
+  1
+}
+
+fn plan_paths(line: History, chain: [Size], top: Str) -> List<Text> {
+  claim result.size == chain.size
+  claim every at, index in chain {
+    result[at] == top.trim_suffix("/") + "/" + line.stored.files[index].name
+  }
+
+  chain.map(index => path_of(top, line.stored.files[index].name))
+}
+
+fn print_plan(line: History, chain: [Size], top: Str, request: Request) -> u8 {
+  claim if succeeds {
+    ending = if request.null { "\0" } else { "\n" }
+    if result == 0 {
+      io.printed()
+        == plan_paths(line, chain, top).flat_map(path => system.raw_name_bytes(path + ending))
+    } else {
+      result == 2 and io.printed() == []
+    }
+  }
+
+  claim if succeeds {
+    (result != 0)
+      == (not request.null and plan_paths(line, chain, top).any(path => path.contains("\n")))
+  }
+
+  paths = plan_paths(line, chain, top)
+  if would_split(paths, request.null) { return refuse_newline() }
+  io.print_error(report.plan_line(line, request.to))
+  print_paths(paths, request.null)
   0
 }
 
@@ -133,6 +260,9 @@ fn run(options: Options) -> u8 {
     }
     :unneeded(archive, listing) => {
       print_unneeded(survey_once(options.source(archive), promise), archive.text(), listing)
+    }
+    :plan(archive, request) => {
+      plan(survey_once(options.source(archive), promise), archive.text(), request)
     }
   }
 }

@@ -147,6 +147,141 @@ test "a broken promise doesn't pass for kept when its branch can't be read" with
   })
 }
 
+// Times are on 2026-03-01, and are written like 10:05.
+fn write_segment(name: Str, place_fields: Str, from: Str, to: Str, body: Str = "body") {
+  times = "from=2026-03-01T{from}:00Z to=2026-03-01T{to}:00Z"
+  write_file("archive/{name}", "HFB1 segment database=shop {place_fields} {times} size=4\n{body}")
+}
+
+fn write_backup(name: Str, place_fields: Str, at: Str, body: Str = "body") {
+  times = "at=2026-03-01T{at}:00Z"
+  write_file("archive/{name}", "HFB1 backup database=shop {place_fields} {times} size=4\n{body}")
+}
+
+// Branch 2 began after segment 1/2, and branch 1 went on and took a backup.
+fn with_failover(scene: fn()) {
+  scenarios.run(main, autostart: false, () => {
+    write_segment("log/1-1", "segment=1/1", "10:00", "10:10")
+    write_segment("log/1-2", "segment=1/2", "10:10", "10:20")
+    write_segment("log/1-3", "segment=1/3", "10:20", "10:30")
+    write_segment("log/1-4", "segment=1/4", "10:30", "10:40")
+    write_segment("log/2-3", "segment=2/3 parent=1/2", "10:20", "10:28")
+    write_segment("log/2-4", "segment=2/4 parent=1/2", "10:28", "10:45")
+    write_backup("base/first", "segment=1/1", "10:05")
+    write_backup("base/second", "segment=1/3", "10:22")
+    scene()
+  })
+}
+
+fn run_plan(request: Str, keep: Str = "3650d") -> CommandResult {
+  run_command("plan archive --database shop --keep {keep} --settle 0s {request}")
+}
+
+fn listing(names: Str) -> Text { names.words().map(name => "archive/{name}\n").join("") }
+
+fn expect_refusal(request: Str, reason: Str) {
+  refused = run_plan(request)
+  expect refused.exit_code == 2 and refused.stdout == "" and refused.stderr.contains(reason)
+  expect not refused.stderr.contains("plan: branch")
+}
+
+test "a plan follows the current branch back across its failover" with scenarios {
+  with_failover(() => {
+    expect run_plan("--to 2026-03-01T10:35:00Z") == CommandResult {
+      stdout: listing("base/first log/1-1 log/1-2 log/2-3 log/2-4"),
+      stderr: "plan: branch 2, to 2026-03-01T10:35:00Z\n",
+    }
+  })
+}
+
+test "a plan can be for a branch that was left behind" with scenarios {
+  with_failover(() => {
+    expect run_plan("--to 2026-03-01T10:30:00Z --branch 1 --null") == CommandResult {
+      stdout: "archive/base/second\0archive/log/1-3\0",
+      stderr: "plan: branch 1, to 2026-03-01T10:30:00Z\n",
+    }
+
+    alone = run_plan("--to 2026-03-01T10:22:00Z --branch 1")
+    expect alone.exit_code == 0 and alone.stdout == listing("base/second")
+  })
+}
+
+test "a plan for the tip takes the first sound copies, and ends with the tip" with scenarios {
+  with_failover(() => {
+    for name in ["2-3", "2-4"] { remove_file("archive/log/{name}") }
+    write_segment("a/1-2", "segment=1/2", "10:10", "10:20", body: "bo")
+    write_segment("b/1-2", "segment=1/2", "10:10", "10:20")
+    write_segment("log/1-4", "segment=1/4", "10:30", "10:30")
+    write_backup("base/second", "segment=1/2", "10:12")
+    write_backup("base/third", "segment=1/3", "10:25", body: "bo")
+    expect run_plan("--to tip") == CommandResult {
+      stdout: listing("base/second b/1-2 log/1-3 log/1-4"),
+      stderr: "plan: branch 1, to 2026-03-01T10:30:00Z\n",
+    }
+  })
+}
+
+test "the other branch's segment doesn't fill a gap in a plan" with scenarios {
+  with_failover(() => {
+    remove_file("archive/log/2-3")
+    expect run_plan("--to 2026-03-01T10:25:00Z") == CommandResult {
+      exit_code: 1,
+      stderr: "howfar: branch 2 can't be restored to 2026-03-01T10:25:00Z\n",
+    }
+  })
+}
+
+test "a plan doesn't settle for less than a damaged tip" with scenarios {
+  with_failover(() => {
+    write_segment("log/2-4", "segment=2/4 parent=1/2", "10:28", "10:45", body: "bo")
+    expect run_plan("--to tip") == CommandResult {
+      exit_code: 1,
+      stderr: "howfar: branch 2 can't be restored to its tip at 2026-03-01T10:45:00Z\n",
+    }
+  })
+}
+
+test "a plan is refused for a bad moment, or a branch with no settled file" with scenarios {
+  with_failover(() => {
+    expect_refusal(each("", "--to now", "--to 2026-03-01", "--to 2026-03-01T10:15:00"), "--to")
+    expect_refusal("--to 2026-03-01T10:15:00Z --branch 3", "branch 3 has no settled file")
+    expect_refusal("--to tip --branch=-1", "--branch")
+  })
+}
+
+test "while a file can't be read, a plan needs both a branch and a time" with scenarios {
+  with_failover(() => {
+    main_host().edit_disk(disk => disk.denied = ["archive/log/1-4"])
+    for request in ["--to tip", "--to tip --branch 2", "--to 2026-03-01T10:06:00Z"] {
+      expect_refusal(request, "can't be read")
+    }
+
+    planned = run_plan("--to 2026-03-01T10:06:00Z --branch 2")
+    expect planned.exit_code == 0 and planned.stdout == listing("base/first log/1-1")
+  })
+}
+
+test "an archive with no settled file has no plan" with scenarios {
+  scenarios.run(main, autostart: false, () => {
+    write_file("archive/notes", "hello")
+    nothing = run_plan("--to {each("tip", "2026-03-01T10:15:00Z")}")
+    expect nothing.exit_code == 1 and nothing.stdout == ""
+    expect nothing.stderr.contains("nothing can be restored")
+    expect_refusal("--to tip --branch 1", "branch 1 has no settled file")
+    main_host().edit_disk(disk => disk.denied = ["archive/notes"])
+    expect_refusal("--to tip", "can't be read")
+  })
+}
+
+test "a plan needs --null only if one of its own paths has a newline" with scenarios {
+  with_failover(() => {
+    write_segment("a\nb", "segment=1/2", "10:10", "10:20")
+    expect run_plan("--to 2026-03-01T10:10:00Z").stdout == listing("base/first log/1-1")
+    expect_refusal("--to 2026-03-01T10:11:00Z", "--null")
+    expect run_plan("--to 2026-03-01T10:11:00Z -0").stdout.ends_with("1-1\0archive/a\nb\0")
+  })
+}
+
 // Starts a watcher, and waits for its first report.
 fn start_watching(extra: Str = "") -> HostProcess {
   process = start_command("watch top --map map {options} {extra}")

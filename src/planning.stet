@@ -1,11 +1,26 @@
 // Chooses the files that restore a moment of one history.
 import system
+import time
 import ./archive { Archive, File }
 import ./chains
 import ./history { History }
 import ./restoring { can_follow, has_chain }
 
 pub type Goal = at(Moment) | tip
+
+pub Goal is Shown {
+  fn text(self) -> Text {
+    if self is :at(moment) { time.format(moment) } else { "tip" }
+  }
+}
+
+pub Goal is FromText {
+  misfit = "must be a time such as 2027-01-08T10:05:00Z, or the word tip"
+
+  fn read(text: Str) -> Goal? {
+    if text == "tip" { :tip } else { :at(try time.parse(text)) }
+  }
+}
 
 pub fn Goal.moment(self, line: History) -> Moment {
   match self {

@@ -5,6 +5,8 @@ import ./archive { File }
 import ./coverage { Span }
 import ./findings { Stray }
 import ./gaps { Run }
+import ./history { History }
+import ./planning { Goal }
 import ./survey { Survey }
 import ./tips { Tip }
 
@@ -100,4 +102,13 @@ fn unsettled_names(found: Survey) -> List<Text> {
   files = found.stored.files.filter(file => file.flaw is some(:unsettled))
   strays = found.strays.filter(stray => stray.reason is :unsettled)
   files.map(file => file.name) + strays.map(stray => stray.name)
+}
+
+pub fn plan_line(line: History, goal: Goal) -> Text {
+  "plan: branch {line.branch}, to {moment_text(goal.moment(line))}"
+}
+
+pub fn no_plan_line(line: History, goal: Goal) -> Text {
+  tip = if goal is :tip { "its tip at " } else { "" }
+  "howfar: branch {line.branch} can't be restored to {tip}{moment_text(goal.moment(line))}"
 }
