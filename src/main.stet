@@ -203,7 +203,7 @@ fn plan_in(line: History, top: Str, request: Request) -> u8 {
     return print_plan(line, chain, top, request)
   }
 
-  io.print_error(report.no_plan_line(line, request.to))
+  io.print_error(report.no_plan_lines(line, request.to).join("\n"))
   1
 }
 

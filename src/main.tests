@@ -179,6 +179,13 @@ fn run_plan(request: Str, keep: Str = "3650d") -> CommandResult {
 
 fn listing(names: Str) -> Text { names.words().map(name => "archive/{name}\n").join("") }
 
+// Returns what's said about a moment that can't be restored.
+fn no_plan(request: Str, keep: Str = "3650d") -> Text {
+  failed = run_plan(request, keep)
+  expect failed.exit_code == 1 and failed.stdout == ""
+  failed.stderr
+}
+
 fn expect_refusal(request: Str, reason: Str) {
   refused = run_plan(request)
   expect refused.exit_code == 2 and refused.stdout == "" and refused.stderr.contains(reason)
@@ -224,20 +231,29 @@ test "a plan for the tip takes the first sound copies, and ends with the tip" wi
 test "the other branch's segment doesn't fill a gap in a plan" with scenarios {
   with_failover(() => {
     remove_file("archive/log/2-3")
-    expect run_plan("--to 2026-03-01T10:25:00Z") == CommandResult {
-      exit_code: 1,
-      stderr: "howfar: branch 2 can't be restored to 2026-03-01T10:25:00Z\n",
-    }
+    expect no_plan("--to 2026-03-01T10:25:00Z") == """
+      howfar: branch 2 can't be restored to 2026-03-01T10:25:00Z
+      earlier: 2026-03-01T10:20:00Z
+
+      """
+    write_backup("base/third", "segment=2/4 parent=1/2", "10:30")
+    expect no_plan("--to 2026-03-01T10:25:00Z") == """
+      howfar: branch 2 can't be restored to 2026-03-01T10:25:00Z
+      earlier: 2026-03-01T10:20:00Z
+      later: 2026-03-01T10:30:00Z
+
+      """
   })
 }
 
 test "a plan doesn't settle for less than a damaged tip" with scenarios {
   with_failover(() => {
     write_segment("log/2-4", "segment=2/4 parent=1/2", "10:28", "10:45", body: "bo")
-    expect run_plan("--to tip") == CommandResult {
-      exit_code: 1,
-      stderr: "howfar: branch 2 can't be restored to its tip at 2026-03-01T10:45:00Z\n",
-    }
+    expect no_plan("--to tip") == """
+      howfar: branch 2 can't be restored to its tip at 2026-03-01T10:45:00Z
+      earlier: 2026-03-01T10:28:00Z
+
+      """
   })
 }
 
@@ -264,9 +280,7 @@ test "while a file can't be read, a plan needs both a branch and a time" with sc
 test "an archive with no settled file has no plan" with scenarios {
   scenarios.run(main, autostart: false, () => {
     write_file("archive/notes", "hello")
-    nothing = run_plan("--to {each("tip", "2026-03-01T10:15:00Z")}")
-    expect nothing.exit_code == 1 and nothing.stdout == ""
-    expect nothing.stderr.contains("nothing can be restored")
+    expect no_plan("--to {each("tip", "2026-03-01T10:15:00Z")}").contains("nothing can be restored")
     expect_refusal("--to tip --branch 1", "branch 1 has no settled file")
     main_host().edit_disk(disk => disk.denied = ["archive/notes"])
     expect_refusal("--to tip", "can't be read")

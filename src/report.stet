@@ -7,6 +7,7 @@ import ./findings { Stray }
 import ./gaps { Run }
 import ./history { History }
 import ./planning { Goal }
+import ./shortfall
 import ./survey { Survey }
 import ./tips { Tip }
 
@@ -108,7 +109,14 @@ pub fn plan_line(line: History, goal: Goal) -> Text {
   "plan: branch {line.branch}, to {moment_text(goal.moment(line))}"
 }
 
-pub fn no_plan_line(line: History, goal: Goal) -> Text {
+pub fn no_plan_lines(line: History, goal: Goal) -> List<Text> {
+  moment = goal.moment(line)
   tip = if goal is :tip { "its tip at " } else { "" }
-  "howfar: branch {line.branch} can't be restored to {tip}{moment_text(goal.moment(line))}"
+  var lines: List<Text> = [
+    "howfar: branch {line.branch} can't be restored to {tip}{moment_text(moment)}",
+  ]
+  nearest = shortfall.nearest_moments(line, moment)
+  if nearest.earlier is some(earlier) { lines.push("earlier: {moment_text(earlier)}") }
+  if nearest.later is some(later) { lines.push("later: {moment_text(later)}") }
+  lines
 }
