@@ -55,6 +55,40 @@ pub fn join(runs: [Run]) -> List<Run> {
   joined
 }
 
+// Returns the parts of `run` that have no sound segment, in order.
+pub fn absent_parts(stored: Archive, run: Run) -> List<Run> {
+  claim every place: Place {
+    is_in_runs(result, place)
+      == (is_in_run(run, place) and not has_sound_segment_at(stored.files, place))
+  }
+
+  (start, _) = stored.range_at(Place { branch: run.branch, number: run.first })
+  (_, end) = stored.range_at(Place { branch: run.branch, number: run.last })
+  var parts = List<Run>(), rest = run
+  for index in start..end {
+    invariant rest.branch == run.branch and run.first <= rest.first and rest.last == run.last
+    invariant every place: Place {
+      is_in_runs(parts, place)
+        == (is_in_run(run, place)
+          and place.number < rest.first
+          and not has_sound_segment_at(stored.files, place))
+    }
+
+    invariant every i in 0..index {
+      if stored.files[i].is_sound_segment() { not is_in_run(rest, stored.files[i].place()) }
+    }
+
+    number = stored.files[index].place().number
+    if not stored.files[index].is_sound_segment() or number < rest.first { continue }
+    if number > rest.first { parts.push(Run { ..rest, last: number - 1 }) }
+    if number == rest.last { return parts }
+    rest.first = number + 1
+  }
+
+  parts.push(rest)
+  parts
+}
+
 pub data Gap {
   // The indexes of the nearest files that a chain might use if the gap were filled.
   far_side: List<Size>,

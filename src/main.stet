@@ -141,7 +141,7 @@ fn print_unneeded(found: Survey, top: Str, listing: Listing) -> u8 {
 
 fn plan(found: Survey, top: Str, request: Request) -> u8 {
   // It uses the history that was asked for, and doesn't guess while something is unreadable.
-  claim before plan_in(line, _, asked) {
+  claim before plan_in(_, line, _, asked) {
     asked == request
       and (if request.branch is some(branch) {
         line.branch == branch
@@ -181,10 +181,10 @@ fn plan(found: Survey, top: Str, request: Request) -> u8 {
     )
   tip = tips.tip_of(found.tips, branch)
     else return io.report(2, "howfar: branch {branch} has no settled file")
-  plan_in(History.of(found.stored, found.tips, tip), top, request)
+  plan_in(found, History.of(found.stored, found.tips, tip), top, request)
 }
 
-fn plan_in(line: History, top: Str, request: Request) -> u8 {
+fn plan_in(found: Survey, line: History, top: Str, request: Request) -> u8 {
   claim if succeeds {
     any planning.find_plan(searched, goal) returned answer {
       searched == line
@@ -203,7 +203,7 @@ fn plan_in(line: History, top: Str, request: Request) -> u8 {
     return print_plan(line, chain, top, request)
   }
 
-  io.print_error(report.no_plan_lines(line, request.to).join("\n"))
+  io.print_error(report.no_plan_lines(found, line, request.to).join("\n"))
   1
 }
 

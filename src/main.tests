@@ -234,6 +234,7 @@ test "the other branch's segment doesn't fill a gap in a plan" with scenarios {
     expect no_plan("--to 2026-03-01T10:25:00Z") == """
       howfar: branch 2 can't be restored to 2026-03-01T10:25:00Z
       earlier: 2026-03-01T10:20:00Z
+      missing: segment 2/3
 
       """
     write_backup("base/third", "segment=2/4 parent=1/2", "10:30")
@@ -241,8 +242,18 @@ test "the other branch's segment doesn't fill a gap in a plan" with scenarios {
       howfar: branch 2 can't be restored to 2026-03-01T10:25:00Z
       earlier: 2026-03-01T10:20:00Z
       later: 2026-03-01T10:30:00Z
+      missing: segment 2/3
 
       """
+  })
+}
+
+test "a gap from before the period is named, though the report doesn't name it" with scenarios {
+  with_failover(() => {
+    remove_file("archive/log/1-2")
+    write_backup("base/third", "segment=2/4 parent=1/2", "10:30")
+    expect not run_command("report archive --database shop --keep 1m").stdout.contains("missing")
+    expect no_plan("--to 2026-03-01T10:25:00Z", keep: "1m").ends_with("\nmissing: segment 1/2\n")
   })
 }
 
@@ -252,6 +263,7 @@ test "a plan doesn't settle for less than a damaged tip" with scenarios {
     expect no_plan("--to tip") == """
       howfar: branch 2 can't be restored to its tip at 2026-03-01T10:45:00Z
       earlier: 2026-03-01T10:28:00Z
+      missing: segment 2/4
 
       """
   })

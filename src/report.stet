@@ -109,7 +109,7 @@ pub fn plan_line(line: History, goal: Goal) -> Text {
   "plan: branch {line.branch}, to {moment_text(goal.moment(line))}"
 }
 
-pub fn no_plan_lines(line: History, goal: Goal) -> List<Text> {
+pub fn no_plan_lines(found: Survey, line: History, goal: Goal) -> List<Text> {
   moment = goal.moment(line)
   tip = if goal is :tip { "its tip at " } else { "" }
   var lines: List<Text> = [
@@ -118,5 +118,5 @@ pub fn no_plan_lines(line: History, goal: Goal) -> List<Text> {
   nearest = shortfall.nearest_moments(line, moment)
   if nearest.earlier is some(earlier) { lines.push("earlier: {moment_text(earlier)}") }
   if nearest.later is some(later) { lines.push("later: {moment_text(later)}") }
-  lines
+  lines + shortfall.missing_segments(found.stored, line, goal).map(missing_line)
 }

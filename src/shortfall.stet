@@ -1,8 +1,11 @@
 // What to tell someone whose moment can't be restored.
-import ./archive { File }
+import ./archive { Archive, File, has_sound_segment_at }
 import ./chains
 import ./coverage
-import ./history { History }
+import ./gaps { Run, is_in_runs }
+import ./header { Number, Place }
+import ./history { History, Leg }
+import ./planning { Goal }
 import ./restoring { can_restore }
 
 pub data Nearest { earlier: Moment?, later: Moment? }
@@ -56,4 +59,55 @@ pub fn nearest_moments(line: History, moment: Moment) -> Nearest {
 
 spec fn is_restorable(files: [File], moment: Moment) -> Bool {
   any last in 0..files.size { can_restore(files, [], last, moment) }
+}
+
+// Returns the segments to look for, oldest first. `whole` is the archive that `line` is part of.
+pub fn missing_segments(whole: Archive, line: History, goal: Goal) -> List<Run> {
+  claim gaps.are_absent(whole.files, result)
+  claim every place: Place {
+    if is_in_runs(result, place) {
+      place.number <= line.tip.place().number and any leg in line.legs { is_on_leg(leg, place) }
+    }
+  }
+
+  (first, last) = numbers_to_replay(line, goal) else return []
+  runs = line.legs.reversed().filter_map(leg => part_of_leg(leg, first, last))
+  runs.flat_map(run => gaps.absent_parts(whole, run))
+}
+
+// Returns the numbers of the first and last segments that the newest backup may need to reach the
+// goal, or none if there's no backup to start from.
+fn numbers_to_replay(line: History, goal: Goal) -> (Number, Number)? {
+  claim if result is some((_, last)) { last <= line.tip.place().number }
+
+  files = line.stored.files
+  moment = goal.moment(line)
+  backups = files.filter(file => file.is_backup() and file.is_sound() and file.header.to <= moment)
+  first = (try backups.max_by(file => (file.header.to, file.place()))).place()
+  tip = line.tip.place().number
+  if goal is :tip { return (first.number, tip) }
+
+  // Any segment of a gap may hold the moment, so only a sound one ends the search.
+  end = files.first_where(
+    file => file.is_sound_segment() and file.place() >= first and file.header.to >= moment
+  )
+  (first.number, min(end?.place().number else tip, tip))
+}
+
+// Returns the leg's segments whose numbers are from `first` through `last`.
+fn part_of_leg(leg: Leg, first: Number, last: Number) -> Run? {
+  claim every place: Place {
+    (result is some(run) and gaps.is_in_run(run, place))
+      == (is_on_leg(leg, place) and first <= place.number <= last)
+  }
+
+  from = if leg.parent is some(fork) { max(first, fork.number + 1) } else { first }
+  to = min(last, leg.last)
+  if from <= to { Run { branch: leg.branch, first: from, last: to } } else { none }
+}
+
+spec fn is_on_leg(leg: Leg, place: Place) -> Bool {
+  place.branch == leg.branch
+    and place.number <= leg.last
+    and if leg.parent is some(fork) { place.number > fork.number }
 }
