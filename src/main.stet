@@ -190,7 +190,7 @@ fn plan_in(found: Survey, line: History, top: Str, request: Request) -> u8 {
       searched == line
         and goal == request.to
         and if answer is some(chain) {
-          any print_plan(shown, files, base, asked) returned code {
+          any print_plan(_, shown, files, base, asked) returned code {
             (shown, files, base, asked, code) == (line, chain, top, request, result)
           }
         } else {
@@ -200,7 +200,7 @@ fn plan_in(found: Survey, line: History, top: Str, request: Request) -> u8 {
   }
 
   if planning.find_plan(line, request.to) is some(chain) {
-    return print_plan(line, chain, top, request)
+    return print_plan(found, line, chain, top, request)
   }
 
   io.print_error(report.no_plan_lines(found, line, request.to).join("\n"))
@@ -216,7 +216,7 @@ fn plan_paths(line: History, chain: [Size], top: Str) -> List<Text> {
   chain.map(index => path_of(top, line.stored.files[index].name))
 }
 
-fn print_plan(line: History, chain: [Size], top: Str, request: Request) -> u8 {
+fn print_plan(found: Survey, line: History, chain: [Size], top: Str, request: Request) -> u8 {
   claim if succeeds {
     ending = if request.null { "\0" } else { "\n" }
     if result == 0 {
@@ -234,7 +234,9 @@ fn print_plan(line: History, chain: [Size], top: Str, request: Request) -> u8 {
 
   paths = plan_paths(line, chain, top)
   if would_split(paths, request.null) { return refuse_newline() }
-  io.print_error(report.plan_line(line, request.to))
+
+  // This comes first, since a reader that applies each file as it comes may hold up the paths.
+  io.print_error(report.plan_lines(found, line, request.to, chain).join("\n"))
   print_paths(paths, request.null)
   0
 }

@@ -228,6 +228,25 @@ test "a plan for the tip takes the first sound copies, and ends with the tip" wi
   })
 }
 
+test "a plan says how many of its files cleaning may remove" with scenarios {
+  with_failover(() => {
+    write_backup("base/third", "segment=2/4 parent=1/2", "10:30")
+    write_backup("base/fourth", "segment=1/4", "10:31")
+    expect run_plan("--to 2026-03-01T11:15:00+01:00", keep: "5m") == CommandResult {
+      stdout: listing("base/first log/1-1 log/1-2"),
+      stderr: "plan: branch 2, to 2026-03-01T10:15:00Z\nwarning: cleaning may remove 3 of these files\n",
+    }
+
+    expect not run_plan("--to tip", keep: "5m").stderr.contains("warning")
+
+    // A later backup takes over from the first, but segment 1/2 is still needed.
+    write_backup("base/third", "segment=1/2", "10:18")
+    some_needed = run_plan("--to 2026-03-01T10:15:00Z", keep: "5m")
+    expect some_needed.stdout == listing("base/first log/1-1 log/1-2")
+    expect some_needed.stderr.ends_with("\nwarning: cleaning may remove 2 of these files\n")
+  })
+}
+
 test "the other branch's segment doesn't fill a gap in a plan" with scenarios {
   with_failover(() => {
     remove_file("archive/log/2-3")

@@ -105,8 +105,15 @@ fn unsettled_names(found: Survey) -> List<Text> {
   files.map(file => file.name) + strays.map(stray => stray.name)
 }
 
-pub fn plan_line(line: History, goal: Goal) -> Text {
-  "plan: branch {line.branch}, to {moment_text(goal.moment(line))}"
+pub fn plan_lines(found: Survey, line: History, goal: Goal, chain: [Size]) -> List<Text> {
+  var lines: List<Text> = ["plan: branch {line.branch}, to {moment_text(goal.moment(line))}"]
+  unneeded = Set.of(found.unneeded_names())
+  at_risk = chain.count(index => unneeded.has(line.stored.files[index].name))
+  if at_risk > 0 {
+    lines.push("warning: cleaning may remove {at_risk} of these files")
+  }
+
+  lines
 }
 
 pub fn no_plan_lines(found: Survey, line: History, goal: Goal) -> List<Text> {
