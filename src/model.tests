@@ -1,9 +1,13 @@
 // Compares surveys with a made-up database whose real history is known. The model never reads a
 // header: it knows which segment came after which, because it wrote them.
 import ./archive { File }
+import ./chains
+import ./gaps
 import ./header { Header, Place }
 import ./news
+import ./planning
 import ./samples { as_findings, backup, minute, place, segment, with_times }
+import ./shortfall
 import ./survey { Promise, Survey }
 
 type Fate = stored | also_stored | stored_too | lost | cut_short
@@ -240,6 +244,84 @@ test "in an undamaged archive, each old file that isn't listed is needed" (
   }
 }
 
+// The indexes of the segments that a branch's last one came after, oldest first, and then its own.
+// A branch with no file at all hides where it began, so the list stops there.
+fn History.lineage(self, branch: Int) -> List<Size> {
+  files = @files()
+  var backward = List<Size>(), at = @segments.find_last_where(s => s.file.place().branch == branch)
+  while at is some(here)
+      and files.any(file => file.place().branch == @segments[here].file.place().branch) {
+    backward.push(here)
+    at = @segments[here].previous
+  }
+
+  backward.reversed()
+}
+
+fn History.backups_up_to(self, lineage: [Size], moment: Moment) -> List<Taken> {
+  @backups.filter(b => b.fate.is_whole() and lineage.has(b.segment) and b.file.header.to <= moment)
+}
+
+// Tries each backup, newest first, and replays segments until it gets to the moment or a gap.
+fn History.plan(self, lineage: [Size], moment: Moment) -> List<Text>? {
+  for taken in reverse @backups_up_to(lineage, moment) {
+    var names: List<Text> = [taken.file.name]
+    if taken.file.header.to == moment { return names }
+    for index in lineage.filter(i => i >= taken.segment) {
+      if not @segments[index].fate.is_whole() { break }
+      names.push(@segments[index].file.name)
+      if @segments[index].file.header.to >= moment { return names }
+    }
+  }
+
+  none
+}
+
+fn History.to_look_for(self, lineage: [Size], moment: Moment, tip: Place) -> List<Text> {
+  taken = @backups_up_to(lineage, moment).last() else return []
+  var names = List<Text>()
+  for index in lineage.filter(i => i >= taken.segment) {
+    written = @segments[index]
+    if written.file.place().number > tip.number { break }
+    if not written.fate.is_whole() {
+      names.push(written.file.name)
+    } else if written.file.header.to >= moment {
+      break
+    }
+  }
+
+  names
+}
+
+fn names_in(runs: [gaps.Run]) -> List<Text> {
+  runs.flat_map(
+    run => archive.indexes(run.first, run.last + 1).map(number => "s{run.branch}-{number}")
+  )
+}
+
+test "each moment of each history gets the model's plan, or else its advice" (steps: List<Step>) {
+  history = history_of(steps)
+  found = history.survey(30)
+  moments = archive.indexes(0, history.now() + 2).filter(at => at % 5 is 0 | 1 | 4).map(minute)
+  for tip in found.tips {
+    line = samples.history_of(history.files(), tip.branch)
+    lineage = history.lineage(tip.branch)
+    restorable = moments.filter(moment => history.plan(lineage, moment) is not none)
+    for moment in moments {
+      plan = planning.find_plan(line, :at(moment))
+      expect plan.map(chain => chain.map(i => line.stored.files[i].name))
+        == history.plan(lineage, moment)
+      if plan is not none { continue }
+
+      nearest = shortfall.nearest_moments(line, moment)
+      expect nearest.earlier == restorable.last_where(other => other < moment)
+      expect nearest.later == restorable.first_where(other => other > moment)
+      expect names_in(shortfall.missing_segments(found.stored, line, :at(moment)))
+        == history.to_look_for(lineage, moment, line.tip.place())
+    }
+  }
+}
+
 type Small = Int where 0 <= it <= 4
 
 // Any header at all, from few enough values that they often collide.
@@ -299,4 +381,59 @@ test "whatever the headers say, cleaning doesn't break a kept promise or raise a
   after = Survey.of(as_findings(left), promise, minute(now + 4))
   expect after.verdict is :kept or before.verdict is not :kept
   expect_no_alarm(before, after)
+}
+
+test "whatever the headers say, a tip has a plan exactly when the report calls it recoverable" (
+  wild: List<Wild>,
+) {
+  files = wild_files(wild)
+  found = Survey.of(as_findings(files), Promise { keep: 1m, max_lag: 1m }, minute(8))
+  for tip in found.tips {
+    line = samples.history_of(files, tip.branch)
+    expect (planning.find_plan(line, :tip) is not none) == (tip.backup is not none)
+  }
+}
+
+// Returns every chain that starts with `start`.
+fn chains_from(stored: archive.Archive, start: List<Size>) -> List<List<Size>> {
+  next = archive.indexes(0, stored.files.size)
+    .filter(i => chains.links_to(stored, i).has(start[start.size - 1]))
+  var all: List<List<Size>> = [start]
+  for index in next { all.append(chains_from(stored, start + [index])) }
+  all
+}
+
+// Files that often join up, with copies and with segments that take no time.
+data Tied { is_backup: Bool, number: Small, is_late: Bool, name: Small }
+
+test "a plan is the best of all chains, by its backup's time, its size and then its paths" (
+  tied: List<Tied>,
+  ends: [Small; 6],
+  at: Small,
+) {
+  times = ends.sorted()
+  var files: List<File> = [segment(1, 9)]
+  for index, t in tied.first_items(12) {
+    (from, to) = (times[t.number], times[t.number + 1])
+    taken = if t.is_late { to } else { from }
+    file = if t.is_backup {
+      with_times(backup(1, t.number), taken, taken)
+    } else {
+      with_times(segment(1, t.number), from, to)
+    }
+
+    files.push(File { ..file, name: "{t.name}-{index}" })
+  }
+
+  line = samples.history_of(files, 1)
+  stored = line.stored.files
+  starts = archive.indexes(0, stored.size)
+    .filter(i => stored[i].is_backup() and stored[i].header.to <= minute(at))
+  working = starts
+    .flat_map(i => chains_from(line.stored, [i]))
+    .filter(chain => stored[chain[chain.size - 1]].header.to >= minute(at))
+  best = working.min_by(
+    chain => (minute(at) - stored[chain[0]].header.to, chain.size, chain.map(i => stored[i].name))
+  )
+  expect planning.find_plan(line, :at(minute(at))) == best
 }
