@@ -25,6 +25,14 @@ END
 
 howfar report top > out
 grep -q '(current).* from b0$' out
+
+# With only its first backup, a plan for the tip has every segment.
+mkdir later
+mv top/b[1-9]* later
+howfar plan top --to tip > out
+{ echo top/b0; seq -f 'top/s%.0f' 0 $((count - 1)); } | cmp - out
+mv later/* top
+
 start_watcher
 
 # The oldest segment of the period is the one that ends just as it starts.

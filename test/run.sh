@@ -31,6 +31,15 @@ expect_report 1 'unsettled: s4'
 exec 3>&-
 expect_report 0 'promise: kept'
 
+# Of two copies, a plan takes the first by its real bytes, even if those aren't UTF-8.
+raw="top/$(printf '\200')"
+mv top/s4 top/é
+cp top/é "$raw"
+howfar plan top --to "$(stamp 45)" > out
+printf 'top/b3\ntop/s3\n%s\n' "$raw" | cmp - out
+rm "$raw"
+mv top/é top/s4
+
 # Cleaning removes just the old files, even one whose name isn't UTF-8.
 mv top/s0 "top/$(printf 'old \377')"
 howfar unneeded top --null | xargs -0 rm --
