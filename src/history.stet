@@ -10,7 +10,15 @@ pub data Leg { branch: Number, parent: Place?, last: Number }
 
 // The parent has to match too, since two promotions may have chosen the same number.
 pub fn Leg.holds(self, file: File) -> Bool {
+  claim result == (is_on_leg(self, file.place()) and file.header.parent == @parent)
+
   file.place().branch == @branch and file.place().number <= @last and file.header.parent == @parent
+}
+
+pub spec fn is_on_leg(leg: Leg, place: Place) -> Bool {
+  place.branch == leg.branch
+    and place.number <= leg.last
+    and if leg.parent is some(fork) { place.number > fork.number }
 }
 
 pub type History {

@@ -153,6 +153,12 @@ fn plan(found: Survey, top: Str, request: Request) -> u8 {
       }
   }
 
+  claim before plan_in(_, line, _, _) {
+    any History.of(whole, branch_tips, _) returned made {
+      made == line and whole == found.stored and branch_tips == found.tips
+    }
+  }
+
   // Those are the only reasons not to look for a plan.
   claim if plan_in never called {
     io.printed() == []

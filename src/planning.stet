@@ -4,7 +4,7 @@ import time
 import ./archive { Archive, File }
 import ./chains
 import ./history { History }
-import ./restoring { can_follow, has_chain }
+import ./restoring { can_follow, has_chain, is_restorable }
 
 pub type Goal = at(Moment) | tip
 
@@ -52,6 +52,21 @@ pub fn find_plan(line: History, goal: Goal) -> List<Size>? {
           and goal.is_met_by(line, line.stored.files[last]) {
         result is some(plan) and is_no_worse(line.stored.files, plan[0], plan.size, first, last)
       }
+    }
+  }
+
+  // These don't rely on `is_met_by`. No restorable moment is turned down, and no plan stops short.
+  claim if goal is :at(wanted) {
+    (result is not none) == is_restorable(line.stored.files, wanted)
+  }
+
+  claim if result is some(plan) {
+    end = line.stored.files[plan[plan.size - 1]]
+    match goal {
+      :at(wanted) => end.header.from <= wanted <= end.header.to
+      :tip => end.place() == line.tip.place()
+        and end.header.to == line.tip.header.to
+        and end.is_backup() == line.tip.is_backup()
     }
   }
 

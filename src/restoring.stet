@@ -68,6 +68,10 @@ pub spec fn can_restore(files: [File], removed: [Size], last: Int, moment: Momen
     }
 }
 
+pub spec fn is_restorable(files: [File], moment: Moment) -> Bool {
+  any last in 0..files.size { can_restore(files, [], last, moment) }
+}
+
 // Whatever the files are, no chain joins the two sides of a branch point, in either direction.
 // This holds for any two files of a chain, so it also covers the branch points further back.
 pub proof fn chains_keep_to_one_side(files: [File], removed: [Size], first: Size, last: Size) {

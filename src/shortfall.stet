@@ -1,12 +1,12 @@
 // What to tell someone whose moment can't be restored.
-import ./archive { Archive, File, has_sound_segment_at }
+import ./archive { Archive }
 import ./chains
 import ./coverage
 import ./gaps { Run, is_in_runs }
 import ./header { Number, Place }
-import ./history { History, Leg }
+import ./history { History, Leg, is_on_leg }
 import ./planning { Goal }
-import ./restoring { can_restore }
+import ./restoring { can_restore, is_restorable }
 
 pub data Nearest { earlier: Moment?, later: Moment? }
 
@@ -57,10 +57,6 @@ pub fn nearest_moments(line: History, moment: Moment) -> Nearest {
   }
 }
 
-spec fn is_restorable(files: [File], moment: Moment) -> Bool {
-  any last in 0..files.size { can_restore(files, [], last, moment) }
-}
-
 // Returns the segments to look for, oldest first. `whole` is the archive that `line` is part of.
 pub fn missing_segments(whole: Archive, line: History, goal: Goal) -> List<Run> {
   claim gaps.are_absent(whole.files, result)
@@ -104,10 +100,4 @@ fn part_of_leg(leg: Leg, first: Number, last: Number) -> Run? {
   from = if leg.parent is some(fork) { max(first, fork.number + 1) } else { first }
   to = min(last, leg.last)
   if from <= to { Run { branch: leg.branch, first: from, last: to } } else { none }
-}
-
-spec fn is_on_leg(leg: Leg, place: Place) -> Bool {
-  place.branch == leg.branch
-    and place.number <= leg.last
-    and if leg.parent is some(fork) { place.number > fork.number }
 }

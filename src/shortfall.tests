@@ -1,3 +1,4 @@
+import ./archive { File }
 import ./samples { backup, history_of, minute, place, segment, segments, with_times }
 
 fn nearest_to(files: [File], count: Int, branch: Int = 1) -> Text {
