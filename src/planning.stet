@@ -32,6 +32,8 @@ pub fn Goal.moment(self, line: History) -> Moment {
 // Whether a plan may end with `file`. An earlier file can end at the tip's time, so times aren't
 // enough to find the tip.
 fn Goal.is_met_by(self, line: History, file: File) -> Bool {
+  claim if self is :tip and file.header == line.tip.header { result }
+
   match self {
     :at(moment) => file.header.from <= moment <= file.header.to
     :tip => file.place() == line.tip.place()
