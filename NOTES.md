@@ -1,8 +1,8 @@
 # Notes
 
 ## Open questions about the spec
-- **What is a branch's history if two promotions took its number?** Their files differ in `parent`. `plan` uses only those that agree with the branch point that `report` shows, since the others would break rule 2. So it can refuse a moment that the map lists under that number. If the tip, or the segment that a later branch began after, is sound and names another branch point, that one is followed, as `report`'s own chain does.
-- **Does "the whole gap" reach back past the backup?** If the newest backup was itself taken in the gap, `plan` names the gap from that backup's own segment on. The segments before it wouldn't help.
+- **May cleaning give up a drill's moments that are in the period?** Cleaning "as if the drill hadn't happened" would remove the old backup and segments that they're restored from, which breaks rule 3. So just those files stay, the drill's own among them, until the drill has left the period. To free them sooner, remove the drill's files by hand.
+- **What if a real branch began on a drill?** The drill's files up to that branch point are then my database's history too, so they stay for as long as any other branch's would.
 
 ## Rules that must always hold
 1. A moment is called recoverable only if a complete backup and an unbroken chain of segments lead to it.
@@ -15,20 +15,25 @@
 8. A plan is one complete backup and an unbroken chain of sound segments that leads to my moment, in the history that I asked for.
 9. If there is such a chain, I get a plan, from the newest backup that has one, unless the command refuses.
 10. A segment that `plan` tells me to look for is in that history, and has no sound file.
+11. A drill is never the current branch, and the promise is called kept only if it holds on the highest branch that isn't one.
+12. Without `--drill`, no branch is taken for a drill, and no rule about drills changes an answer.
 
 ## Other rules
 - Only a file's header and size are checked. Damage inside the body isn't noticed, and nor is a file that was given its full length and then abandoned.
 - A branch that a failover left behind keeps its moments for the whole period, but only the current branch's history decides whether the promise is kept.
 - An unreadable file breaks the promise even if it's none of this database's, until it's moved or its name starts with a dot.
-- The current branch is the highest-numbered one with a settled file.
+- The current branch is the highest-numbered one with a settled file that isn't a drill.
+- If there are settled files but all are drills', the promise is broken, nothing is unneeded, and `plan` needs `--branch`.
+- A drill stays on the map, and its losses and gaps are told like any other branch's.
 - If a loss comes from a segment being replaced by one with another header, a `replaced` line names it.
 - A damaged file can be a branch's tip, which then isn't recoverable. A backup that lands before its own segment leaves the tip at the segment before.
 - Copies of a segment with the same header all count. If their headers differ, none does.
-- Cleaning counts the period back from the newest recoverable moment that isn't in the future, or from the current tip if that's older. So a stalled archive or a wrong clock doesn't empty it, and nothing is unneeded while nothing is recoverable.
+- Cleaning counts the period back from the newest recoverable moment that isn't in the future, or from the current tip if that's older. So a stalled archive or a wrong clock doesn't empty it, and nothing is unneeded while nothing is recoverable. A drill's moments count for none of this.
+- A drill's sound files are listed once they end before the period, and a drill keeps no other file, unless a moment of the period can be restored from it. The rules below that keep files just in case don't apply to a drill. So cleaning can widen a gap in a drill that can't be restored, or open one behind a file of it that's landing or damaged, and that's told as `missing`.
 - Each line of history keeps its newest backup from before the period, and that backup's copies.
 - A backup stays while its own segment is in the period but is still landing or damaged. So does a shorter copy of that segment.
 - A file whose number comes straight after a file of the period stays, however early it's dated.
-- The files on the far side of a gap stay, in case the missing segment turns up. If a whole branch is missing, all the files of lower branches stay.
+- The files on the far side of a gap stay, in case the missing segment turns up. If a whole branch is missing, all the files of lower branches stay, except for drills'.
 - Gaps that the period doesn't depend on aren't named, and nor is anything before the archive's first file, by branch and then by number.
 - An `unneeded` line is about the file that had the name then. If that goes and the name comes back later, there's no `keep` line, so remove files by the `unneeded` command and not by the news.
 - A gap that has been told is told again if its bounds change.
@@ -48,8 +53,9 @@
 - If the map's name comes to lead into the archive, or to be a link, the watcher logs that, leaves it alone, and goes on printing.
 - The map file is removed when the watcher stops, when it can't be saved, and while a print has waited more than 5 s for its reader. After SIGKILL, SIGQUIT or a crash, only its `as of` line shows that it's stale.
 - A branch's history is its own files, then its parent's up to the branch point, and so on back. It stops at an ancestor that has no settled file, or that began after the point where its child left it, since nothing shows where that came from.
+- If two promotions took one branch number, `plan` uses only the files that agree with the branch point that `report` shows, so it can refuse a moment that the map lists under that number. If the tip, or the segment that a later branch began after, is sound and names another branch point, that one is followed.
 - A plan starts from the newest backup that works, and then has the fewest files. Other ties go to the first path in byte order, starting with the backup's.
 - A plan for `tip` ends with the tip that `report` shows, even if an earlier file ends at the same time. If that tip can't be restored but its time can, `earlier` is that same time.
 - `plan` warns if `unneeded` would list any of its files. So it doesn't while something is unreadable.
-- With no plan, the `missing` lines run from the history's newest sound backup that's no later than the moment, to the end of the gap that the moment is in, however old they are. None is numbered after the tip, and there are none without such a backup. If the tip is a backup, its own segment can be named.
+- With no plan, the `missing` lines run from the history's newest sound backup that's no later than the moment, to the end of the gap that the moment is in, however old they are. If that backup was taken in the gap, they start at its own segment. None is numbered after the tip, and there are none without such a backup. If the tip is a backup, its own segment can be named.
 - `plan` prints nothing and exits with 2 for a bad moment, a `--branch` with no settled file, or a newline in one of its paths without `--null`. So it does if anything is unreadable, unless it's given both a branch and a time. Otherwise an archive with no settled file gives 1.
