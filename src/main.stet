@@ -26,10 +26,11 @@ claim never uses watcher.remove_map except [watcher.run]
 
 // Maps the moments that a folder of database backups and change segments can restore.
 data Options {
-  database: Text,       // the database's name in the files' headers
-  keep: Period,         // the promised recovery period, such as 7d
-  max_lag: Period?,     // how old the newest recoverable moment may be (default: as --keep)
-  settle: Period = 2s,  // how long a file has to be left alone before it counts
+  database: Text,        // the database's name in the files' headers
+  keep: Period,          // the promised recovery period, such as 7d
+  max_lag: Period?,      // how old the newest recoverable moment may be (default: as --keep)
+  settle: Period = 2s,   // how long a file has to be left alone before it counts
+  drills: List<Number>,  // a branch that was only a restore drill, and so is never the current one
   command: Command,
 }
 
@@ -69,6 +70,7 @@ Options is cli.Cli {
   keep as "--keep DURATION"
   max_lag as "--max-lag DURATION"
   settle as "--settle DURATION"
+  drills as "--drill N"
   command as "COMMAND"
 }
 
@@ -146,7 +148,7 @@ fn plan(found: Survey, top: Str, request: Request) -> u8 {
       and (if request.branch is some(branch) {
         line.branch == branch
       } else {
-        survey.is_current_branch(found.stored.files, line.branch)
+        survey.is_current_branch(found.stored.files, found.promise.drills, line.branch)
       })
       and if survey.hides_files(found.strays) {
         request.branch is not none and request.to is not :tip
@@ -168,7 +170,7 @@ fn plan(found: Survey, top: Str, request: Request) -> u8 {
       } else if request.branch is some(branch) {
         result == 2 and every file in found.stored.files { not tips.is_settled_on(file, branch) }
       } else {
-        result == 1 and every file in found.stored.files { not file.is_settled() }
+        result == 1 and survey.has_only_drills(found.stored.files, found.promise.drills)
       }
   }
 
@@ -179,12 +181,14 @@ fn plan(found: Survey, top: Str, request: Request) -> u8 {
     )
   }
 
-  branch = request.branch
-    else found.tips.last()?.branch
-    else return io.report(
-      1,
-      "howfar: nothing can be restored, since no backup or segment has settled",
-    )
+  branch = request.branch else found.current?.branch else {
+    if found.verdict is :only_drills {
+      return io.report(1, "howfar: every branch is a drill, so choose one with --branch")
+    }
+
+    return io.report(1, "howfar: nothing can be restored, since no backup or segment has settled")
+  }
+
   tip = tips.tip_of(found.tips, branch)
     else return io.report(2, "howfar: branch {branch} has no settled file")
   plan_in(found, History.of(found.stored, found.tips, tip), top, request)
@@ -258,7 +262,12 @@ fn watch(source: Source, promise: Promise, watching: Watching) -> u8 {
 }
 
 fn run(options: Options) -> u8 {
-  promise = Promise { keep: options.keep, max_lag: options.max_lag else options.keep }
+  promise = Promise {
+    keep: options.keep,
+    max_lag: options.max_lag else options.keep,
+    drills: Set.of(options.drills),
+  }
+
   match options.command {
     :watch(archive, watching) => watch(options.source(archive), promise, watching)
     :report(archive) => {

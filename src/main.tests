@@ -3,6 +3,7 @@
 import file_details
 import io
 import tasks
+import time
 import server/scenarios {
   CommandResult, HostProcess, becomes_true, main_host, read_file, remove_file, run_command,
   start_command, write_file,
@@ -327,6 +328,96 @@ test "a plan needs --null only if one of its own paths has a newline" with scena
   })
 }
 
+// The database runs on branch 1. Branch 2 is a drill that began after segment 1/2.
+fn with_drill(scene: fn()) {
+  scenarios.run(main, autostart: false, () => {
+    times = "10:00 10:10 10:20 10:30 10:40 10:50 11:00 11:10 11:20 11:30".words().list()
+    for n in 1..=9 {
+      write_segment("log/1-{n}", "segment=1/{n}", times[n - 1], times[n])
+    }
+
+    write_backup("base/first", "segment=1/1", "10:05")
+    write_backup("base/second", "segment=1/5", "10:45")
+    write_segment("log/2-3", "segment=2/3 parent=1/2", "10:20", "10:25")
+    write_segment("log/2-4", "segment=2/4 parent=1/2", "10:25", "10:30")
+    scenarios.move_clock(
+      (time.parse("2026-03-01T11:40:00Z") else panic("it's a time")) - Clock.now()
+    )
+    scene()
+  })
+}
+
+fn run_on_drill(command: Str, extra: Str) -> CommandResult {
+  run_command("{command} archive --database shop --keep 30m --settle 0s {extra}")
+}
+
+test "a drill is marked on the map, and isn't the current branch" with scenarios {
+  with_drill(() => {
+    expect run_on_drill("report", "").exit_code == 1
+    reported = run_on_drill("report", "--drill 2")
+    expect reported.exit_code == 0
+    expect short(reported.stdout.replace("2026-03-01T", "")).contains("""
+      promise: kept
+      branch 1 (current): tip 1/9 at 11:30, safe back to 10:05 from base/first
+      branch 2 after 1/2 (drill): tip 2/4 at 10:30, safe back to 10:05 from base/first
+      recoverable: branch 1, 10:05 to 11:30
+      recoverable: branch 2, 10:20 to 10:30
+      """)
+  })
+}
+
+test "a plan is for a drill only if --branch asks for it" with scenarios {
+  with_drill(() => {
+    expect run_on_drill("plan", "--drill 2 --to tip") == CommandResult {
+      stdout: listing("base/second log/1-5 log/1-6 log/1-7 log/1-8 log/1-9"),
+      stderr: "plan: branch 1, to 2026-03-01T11:30:00Z\n",
+    }
+
+    expect run_on_drill("plan", "--drill 2 --to tip --branch 2") == CommandResult {
+      stdout: listing("base/first log/1-1 log/1-2 log/2-3 log/2-4"),
+      stderr: "plan: branch 2, to 2026-03-01T10:30:00Z\nwarning: cleaning may remove 5 of these files\n",
+    }
+  })
+}
+
+test "a real failover after a drill needs no change to the options" with scenarios {
+  with_drill(() => {
+    write_segment("log/3-9", "segment=3/9 parent=1/8", "11:20", "11:26")
+    write_segment("log/3-10", "segment=3/10 parent=1/8", "11:26", "11:35")
+    expect run_on_drill("plan", "--drill 2 --drill 7 --to tip") == CommandResult {
+      stdout: listing("base/second log/1-5 log/1-6 log/1-7 log/1-8 log/3-9 log/3-10"),
+      stderr: "plan: branch 3, to 2026-03-01T11:35:00Z\n",
+    }
+  })
+}
+
+test "if every branch is a drill, the promise is broken and a plan needs --branch" with scenarios {
+  with_drill(() => {
+    drills = "--drill 1 --drill 2"
+    reported = run_on_drill("report", drills)
+    expect reported.exit_code == 1 and not reported.stdout.contains("(current)")
+    expect reported.stdout.lines()[1] == "promise: BROKEN, every branch is a drill"
+    expect run_on_drill("plan", "{drills} --to tip") == CommandResult {
+      exit_code: 1,
+      stderr: "howfar: every branch is a drill, so choose one with --branch\n",
+    }
+
+    expect run_on_drill("plan", "{drills} --to tip --branch 1").exit_code == 0
+    main_host().edit_disk(disk => disk.denied = ["archive/log/1-4"])
+    expect_refusal("{drills} --to tip", "can't be read")
+  })
+}
+
+test "each command refuses a bad drill number" with scenarios {
+  with_drill(() => {
+    command = each("watch", "report", "unneeded", "plan --to tip")
+    for number in ["two", "-1", "2,3", "1/2", "", "99999999999999999999"] {
+      refused = run_on_drill(command, "--drill 2 --drill={number}")
+      expect refused.exit_code == 2 and refused.stdout == "" and refused.stderr.contains("--drill")
+    }
+  })
+}
+
 // Starts a watcher, and waits for its first report.
 fn start_watching(extra: Str = "") -> HostProcess {
   process = start_command("watch top --map map {options} {extra}")
@@ -361,6 +452,19 @@ test "the watcher reports a loss, names the segment, and reports its return" wit
     returned = news_after(process, () => land(segment(2, 4, place(1, 3))))
     expect returned.starts_with("gained: branch 2, 00:40 to 01:00\n")
     expect returned.contains("promise: kept")
+  })
+}
+
+test "the watcher doesn't take a drill for a failover, but follows a real one" with scenarios {
+  with_archive(() => {
+    process = start_watching("--drill 3")
+    expect news_after(process, () => land(segment(3, 4, place(1, 3)))) == """
+      gained: branch 3, 00:40 to 00:50
+      branch 3 after 1/3 (drill): tip 3/4 at 00:50, safe back to 00:15 from b1-1
+      """
+    failover = news_after(process, () => land(segment(4, 6, place(2, 5))))
+    expect failover.contains("branch 4 after 2/5 (current): ") and not failover.contains("promise")
+    expect saved_map().contains("promise: kept") and saved_map().contains("(drill)")
   })
 }
 

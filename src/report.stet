@@ -41,6 +41,7 @@ pub fn promise_line(found: Survey) -> Text {
   match found.verdict {
     :kept => "promise: kept"
     :no_files => "promise: BROKEN, there are no backups or segments"
+    :only_drills => "promise: BROKEN, every branch is a drill"
     :tip_unreachable => "promise: BROKEN, no backup leads to the current tip"
     :too_short => "promise: BROKEN, the current tip's chain doesn't go back far enough"
     :too_stale => "promise: BROKEN, the current tip is too old"
@@ -54,7 +55,14 @@ pub fn branch_lines(found: Survey) -> List<Text> { found.tips.map(tip => branch_
 fn branch_line(found: Survey, tip: Tip) -> Text {
   header = found.stored.files[tip.file].header
   origin = if tip.parent is some(fork) { " after {fork}" } else { "" }
-  current = if found.tips.last() == tip { " (current)" } else { "" }
+  role = if found.current == tip {
+    " (current)"
+  } else if found.promise.drills.has(tip.branch) {
+    " (drill)"
+  } else {
+    ""
+  }
+
   reach = if tip.backup is some(index) {
     backup = found.stored.files[index]
     "safe back to {moment_text(backup.header.to)} from {backup.name}"
@@ -62,7 +70,7 @@ fn branch_line(found: Survey, tip: Tip) -> Text {
     "NOT recoverable"
   }
 
-  "branch {tip.branch}{origin}{current}: tip {header.place} at {moment_text(header.to)}, {reach}"
+  "branch {tip.branch}{origin}{role}: tip {header.place} at {moment_text(header.to)}, {reach}"
 }
 
 pub fn span_line(label: Str, span: Span) -> Text {

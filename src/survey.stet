@@ -5,7 +5,7 @@ import ./chains
 import ./coverage { Span }
 import ./findings { Finding, Stray }
 import ./gaps { Run }
-import ./header { Place }
+import ./header { Number, Place }
 import ./restoring { can_restore, is_reached, is_reached_from }
 import ./retention
 import ./tips { Tip }
@@ -17,11 +17,14 @@ pub data Promise {
   keep: Period,
   // How old the current tip may be, and how far ahead of our clock.
   max_lag: Period,
+  // The branches that were only restore drills, which the database never ran on.
+  drills: Set<Number> = Set(),
 }
 
 pub type Verdict =
   | kept
   | no_files
+  | only_drills
   | tip_unreachable
   | too_short
   | too_stale
@@ -35,6 +38,8 @@ pub type Survey {
   pub readonly strays: List<Stray>,
   pub readonly spans: List<Span>,
   pub readonly tips: List<Tip>,
+  // The tip of the highest branch that isn't a drill.
+  pub readonly current: Tip?,
   pub readonly verdict: Verdict,
   // Nothing that holds a moment from here on is unneeded.
   pub readonly cutoff: Moment,
@@ -50,6 +55,11 @@ pub type Survey {
   }
   claim every tip in @tips { tips.is_safe_back_to_backup(@stored.files, tip) }
   claim tips.are_tips(@stored.files, @tips)
+  claim if @current is some(tip) {
+    @tips.has(tip) and is_current_branch(@stored.files, @promise.drills, tip.branch)
+  } else {
+    has_only_drills(@stored.files, @promise.drills)
+  }
   claim @cutoff <= @at - @promise.keep
   claim retention.keeps_period_whole(@stored.files, @unneeded, @cutoff)
   claim every i in @unneeded { i < @stored.files.size and @stored.files[i].is_sound() }
@@ -65,7 +75,7 @@ pub type Survey {
       }
     }
   }
-  claim if @tips.last() is some(tip) {
+  claim if @current is some(tip) {
     every i, file in @stored.files {
       if is_reached(@stored.files, i)
           and file.header.to <= min(@at, @stored.files[tip.file].header.to) {
@@ -74,44 +84,51 @@ pub type Survey {
     }
   }
   // A stalled archive or a wrong clock doesn't empty it.
-  claim if @tips.last() is some(tip) {
-    @cutoff <= @stored.files[tip.file].header.to - @promise.keep
-  }
+  claim if @current is some(tip) { @cutoff <= @stored.files[tip.file].header.to - @promise.keep }
   claim @unneeded.is_empty() or any i in 0..@stored.files.size { is_reached(@stored.files, i) }
   claim gaps.are_absent(@stored.files, @missing)
   claim breaks.are_all_named(@stored.files, @cutoff, @missing, @misfits)
-  claim is_right_verdict(@stored.files, @strays, @tips.last(), @promise, @at, @verdict)
+  claim is_right_verdict(@stored.files, @strays, @current, @promise, @at, @verdict)
   // If the promise is called kept, the period has begun by the tip, and has no hole up to there.
   claim if @verdict is :kept {
-    @tips.last() is some(tip)
+    @current is some(tip)
       and reaches_back(@stored.files, tip, @at - @promise.keep)
       and @stored.files[tip.file].header.to >= @at - @promise.keep
       and @stored.files[tip.file].header.to >= @at - @promise.max_lag
       and @stored.files[tip.file].header.to <= @at + @promise.max_lag
-      and is_current_branch(@stored.files, tip.branch)
+      and is_current_branch(@stored.files, @promise.drills, tip.branch)
   }
   // Nor is there any file that might say otherwise, if only it could be read.
   claim if @verdict is :kept { not hides_files(@strays) }
 
 // A promise that holds is called kept. This names no tip, so a wrong choice of one can't excuse it.
-pub proof fn promise_that_holds_is_kept(found: Survey, branch: Int, last: Size) {
+pub proof fn promise_that_holds_is_kept(found: Survey, branch: Number, last: Size) {
   require last < found.stored.files.size and not hides_files(found.strays)
-  require is_current_branch(found.stored.files, branch)
+  require is_current_branch(found.stored.files, found.promise.drills, branch)
   require tips.ends_branch(found.stored.files, branch, found.stored.files[last])
   require is_recent(found.stored.files[last], found.promise, found.at)
   require is_reached_from(found.stored.files, found.at - found.promise.keep, last)
   claim found.verdict is :kept
 
   files = found.stored.files
-  if found.tips.last() is some(tip) {
+  if found.current is some(tip) {
     prove tips.is_tip(files, tip)
     restoring.copy_is_reached(files, found.at - found.promise.keep, last, tip.file)
   }
 }
 
-pub spec fn is_current_branch(files: [File], branch: Int) -> Bool {
-  (any file in files { tips.is_settled_on(file, branch) }) and every file in files {
-    if file.is_settled() { file.place().branch <= branch }
+pub spec fn is_current_branch(files: [File], drills: Set<Number>, branch: Number) -> Bool {
+  not drills.has(branch)
+    and (any file in files { tips.is_settled_on(file, branch) })
+    and every file in files {
+      if file.is_settled() and file.place().branch > branch { drills.has(file.place().branch) }
+    }
+}
+
+// Whether each settled file is a drill's, if there are any.
+pub spec fn has_only_drills(files: [File], drills: Set<Number>) -> Bool {
+  every file in files {
+    if file.is_settled() { drills.has(file.place().branch) }
   }
 }
 
@@ -128,9 +145,16 @@ spec fn is_right_verdict(
   now: Moment,
   verdict: Verdict,
 ) -> Bool {
-  tip = current else return verdict is :no_files
+  tip = current else {
+    return if any file in files { file.is_settled() } {
+      verdict is :only_drills
+    } else {
+      verdict is :no_files
+    }
+  }
+
   tip.file < files.size and match verdict {
-    :no_files => false
+    :no_files | :only_drills => false
     :tip_unreachable => not is_reached(files, tip.file)
     :too_stale => files[tip.file].header.to < now and not is_recent(files[tip.file], promise, now)
     :in_future => files[tip.file].header.to > now and not is_recent(files[tip.file], promise, now)
@@ -186,13 +210,14 @@ pub fn Survey.of(found: [Finding], promise: Promise, now: Moment) -> Survey {
   oldest = chains.oldest_backups(stored)
   spans = coverage.recoverable_spans(stored, oldest)
   branch_tips = tips.find_tips(stored, oldest)
-  cutoff = min(now, end_of_history(stored, oldest, branch_tips, now)) - promise.keep
+  current = branch_tips.last_where(tip => not promise.drills.has(tip.branch))
+  cutoff = min(now, end_of_history(stored, oldest, current, now)) - promise.keep
   needed = retention.needed_files(stored, cutoff)
   (missing, misfits) = breaks.find_breaks(stored, needed, cutoff)
   Survey {
     at: now,
     promise,
-    verdict: judge(stored, strays, branch_tips.last(), promise, now),
+    verdict: judge(stored, strays, current, promise, now),
     unneeded: if hides_files(strays) {
       []
     } else {
@@ -202,6 +227,7 @@ pub fn Survey.of(found: [Finding], promise: Promise, now: Moment) -> Survey {
     strays: strays.sorted_by(stray => stray.name[..]),
     spans,
     tips: branch_tips,
+    current,
     cutoff,
     missing,
     misfits,
@@ -210,7 +236,7 @@ pub fn Survey.of(found: [Finding], promise: Promise, now: Moment) -> Survey {
 
 // Returns the verdict at another time, if no file has changed.
 pub fn Survey.verdict_at(self, now: Moment) -> Verdict {
-  judge(@stored, @strays, @tips.last(), @promise, now)
+  judge(@stored, @strays, @current, @promise, now)
 }
 
 pub fn Survey.unneeded_names(self) -> List<Text> {
@@ -231,11 +257,11 @@ pub fn hides_files(strays: [Stray]) -> Bool {
 // Returns the moment from which cleaning counts the period back. If that were the clock's time,
 // then an archive that had stopped receiving files, or a clock that jumped ahead, would leave
 // nothing.
-fn end_of_history(stored: Archive, oldest: [Size?], branch_tips: [Tip], now: Moment) -> Moment {
+fn end_of_history(stored: Archive, oldest: [Size?], current: read Tip?, now: Moment) -> Moment {
   proved require chains.are_oldest_backups(stored.files, oldest)
-  proved require every tip in branch_tips { tip.file < stored.files.size }
+  proved require if current is some(tip) { tip.file < stored.files.size }
 
-  claim if branch_tips.last() is some(tip) {
+  claim if current is some(tip) {
     result <= stored.files[tip.file].header.to and every i, file in stored.files {
       if is_reached(stored.files, i)
           and file.header.to <= min(now, stored.files[tip.file].header.to) {
@@ -253,8 +279,8 @@ fn end_of_history(stored: Archive, oldest: [Size?], branch_tips: [Tip], now: Mom
   }
 
   // The next segment will need the current tip's chain, even if an old primary has written since.
-  current = branch_tips.last() else return newest
-  min(newest, stored.files[current.file].header.to)
+  tip = current else return newest
+  min(newest, stored.files[tip.file].header.to)
 }
 
 fn judge(
@@ -264,7 +290,8 @@ fn judge(
   promise: Promise,
   now: Moment,
 ) -> Verdict {
-  tip = current else return :no_files
+  tip = current
+    else return if stored.files.any(file => file.is_settled()) { :only_drills } else { :no_files }
   backup = tip.backup else return :tip_unreachable
   allowed = min(promise.max_lag, promise.keep)
   if now - stored.files[tip.file].header.to > allowed { return :too_stale }

@@ -4,6 +4,11 @@ fn survey_at(now: Int, files: [File], keep: Period = 20m, max_lag: Period = 20m)
   Survey.of(samples.as_findings(files), Promise { keep, max_lag }, minute(now))
 }
 
+fn with_drills(drills: [Number], files: [File], now: Int = 60) -> Survey {
+  promise = Promise { keep: 20m, max_lag: 20m, drills: Set.of(drills) }
+  Survey.of(samples.as_findings(files), promise, minute(now))
+}
+
 fn Survey.unneeded_text(self) -> Text { @unneeded_names().join(" ") }
 fn Survey.missing_text(self) -> Text { @missing.map(run => "{run}").join(", ") }
 
@@ -75,4 +80,22 @@ test "neighbors that don't fit are named" {
   expect late.misfits == [Misfit { earlier: "s1-4", later: "s1-5" }] and late.missing.is_empty()
   outside = survey_at(60, trunk() + [with_times(backup(1, 4), 55, 55)])
   expect outside.misfits == [Misfit { earlier: "b1-4", later: "s1-4" }]
+}
+
+test "the promise is judged on the highest branch that isn't a drill" {
+  rehearsed = trunk() + [segment(2, 2, place(1, 1))]
+  expect with_drills([], rehearsed).verdict == :too_stale
+  expect with_drills([2], rehearsed).verdict == :kept
+  expect with_drills([2], rehearsed + [segment(3, 6, place(1, 4))]).verdict == :tip_unreachable
+
+  // A sound drill doesn't make up for a hole in the database's own chain.
+  holed = trunk("s1-4") + segments(2, [4, 5], place(1, 3))
+  expect with_drills([], holed).verdict == :kept
+  expect with_drills([2], holed).verdict == :tip_unreachable
+}
+
+test "no branch is current if each settled file is a drill's" {
+  landing = File { ..segment(2, 6, place(1, 5)), flaw: :unsettled }
+  expect with_drills([1], trunk() + [landing]).verdict == :only_drills
+  expect with_drills([2], [landing]).verdict == :no_files
 }

@@ -13,7 +13,7 @@ pub data Tip {
   backup: Size?,
 }
 
-// Returns the tip of each branch that has a settled file, in order. The last is the current branch.
+// Returns the tip of each branch that has a settled file, in order.
 // A damaged file can be a tip, since it shows that the history has got that far.
 pub fn find_tips(stored: Archive, oldest: [Size?]) -> List<Tip> {
   proved require chains.are_oldest_backups(stored.files, oldest)
