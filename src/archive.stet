@@ -1,5 +1,5 @@
 // The files that have a header, in the order of the history, and whether each can be relied on.
-import ./header { Header, Place }
+import ./header { Header, Number, Place }
 
 // Why a file can't be relied on.
 pub type Flaw =
@@ -16,6 +16,7 @@ pub fn File.is_segment(self) -> Bool { @header.kind is :segment }
 pub fn File.is_sound(self) -> Bool { @flaw is none }
 pub fn File.is_settled(self) -> Bool { @flaw is not some(:unsettled) }
 pub fn File.is_sound_segment(self) -> Bool { @is_sound() and @is_segment() }
+pub fn File.is_on(self, branches: Set<Number>) -> Bool { branches.has(@place().branch) }
 
 pub type Archive { pub readonly files: List<File> }
   // So every file comes after those that a restore applies before it.

@@ -408,6 +408,21 @@ test "if every branch is a drill, the promise is broken and a plan needs --branc
   })
 }
 
+const old_files = "base/first log/1-1 log/1-2 log/1-3 log/1-4"
+
+test "cleaning goes on past a drill, and lists the drill's files too" with scenarios {
+  with_drill(() => {
+    expect run_on_drill("unneeded", each("", "--drill 7", "--drill 1 --drill 2"))
+      == CommandResult {}
+    listed = CommandResult { stdout: listing("{old_files} log/2-3 log/2-4") }
+    expect run_on_drill("unneeded", "--drill 2") == listed
+
+    // This drill is in the period, and needs nothing that the database doesn't.
+    write_segment("log/3-8", "segment=3/8 parent=1/7", "11:10", "11:15")
+    expect run_on_drill("unneeded", "--drill 3 --drill 2") == listed
+  })
+}
+
 test "each command refuses a bad drill number" with scenarios {
   with_drill(() => {
     command = each("watch", "report", "unneeded", "plan --to tip")

@@ -108,8 +108,10 @@ fn losses(before: Survey, after: Survey) -> (List<Span>, List<Span>) {
     if is_lost(before, after, branch, moment) { covers(result.0, branch, moment) }
   }
 
-  // With nothing recoverable, a survey's cutoff doesn't say what a cleaner would have been told.
-  cutoff = if after.spans.is_empty() { before.cutoff } else { max(before.cutoff, after.cutoff) }
+  // With nothing recoverable but drills, a survey's cutoff doesn't say what a cleaner would have
+  // been told.
+  is_all_gone = after.spans.all(span => after.promise.drills.has(span.branch))
+  cutoff = if is_all_gone { before.cutoff } else { max(before.cutoff, after.cutoff) }
   parts = coverage.lost_spans(before.spans, after.spans)
   (
     parts.filter(span => not has_expired(span, cutoff, after.spans)),

@@ -1,4 +1,4 @@
-import ./samples { as_findings, backup, minute, segment, segments, short }
+import ./samples { as_findings, backup, minute, place, segment, segments, short }
 import ./survey { Promise }
 
 fn trunk(without: [Str] = []) -> List<File> {
@@ -75,4 +75,15 @@ test "a damaged file is bad news, even if nothing is lost" {
   damaged = File { ..backup(1, 5), flaw: :wrong_size(0) }
   expect news_of(trunk(), trunk() + [damaged])
     == (true, "damaged: b1-5: its body has 0 bytes, not 4")
+}
+
+test "the database's loss isn't taken for cleaning because a later drill is left" {
+  drill = [backup(2, 20, place(1, 1))]
+  promise = Promise { keep: 20m, max_lag: 20m, drills: Set.of([2]) }
+  found = between(
+    Survey.of(as_findings(trunk() + drill), promise, minute(210)),
+    Survey.of(as_findings(drill), promise, minute(210)),
+  )
+  expect short(found.lines[0]) == "lost: branch 1, 00:15 to 01:00"
+  expect found.lines.has("missing: backup b1-3")
 }

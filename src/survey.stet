@@ -78,6 +78,7 @@ pub type Survey {
   claim if @current is some(tip) {
     every i, file in @stored.files {
       if is_reached(@stored.files, i)
+          and not file.is_on(@promise.drills)
           and file.header.to <= min(@at, @stored.files[tip.file].header.to) {
         @cutoff >= file.header.to - @promise.keep
       }
@@ -85,7 +86,9 @@ pub type Survey {
   }
   // A stalled archive or a wrong clock doesn't empty it.
   claim if @current is some(tip) { @cutoff <= @stored.files[tip.file].header.to - @promise.keep }
-  claim @unneeded.is_empty() or any i in 0..@stored.files.size { is_reached(@stored.files, i) }
+  // Nor does a drill, however recent it is. This also covers an archive with nothing recoverable.
+  claim @unneeded.is_empty()
+    or is_held_outside_drills(@stored.files, @promise.drills, @cutoff + @promise.keep)
   claim gaps.are_absent(@stored.files, @missing)
   claim breaks.are_all_named(@stored.files, @cutoff, @missing, @misfits)
   claim is_right_verdict(@stored.files, @strays, @current, @promise, @at, @verdict)
@@ -129,6 +132,13 @@ pub spec fn is_current_branch(files: [File], drills: Set<Number>, branch: Number
 pub spec fn has_only_drills(files: [File], drills: Set<Number>) -> Bool {
   every file in files {
     if file.is_settled() { drills.has(file.place().branch) }
+  }
+}
+
+// Whether a chain leads to some file that isn't a drill's, and ends at or after `moment`.
+spec fn is_held_outside_drills(files: [File], drills: Set<Number>, moment: Moment) -> Bool {
+  any i, file in files {
+    is_reached(files, i) and not drills.has(file.place().branch) and file.header.to >= moment
   }
 }
 
@@ -211,7 +221,7 @@ pub fn Survey.of(found: [Finding], promise: Promise, now: Moment) -> Survey {
   spans = coverage.recoverable_spans(stored, oldest)
   branch_tips = tips.find_tips(stored, oldest)
   current = branch_tips.last_where(tip => not promise.drills.has(tip.branch))
-  cutoff = min(now, end_of_history(stored, oldest, current, now)) - promise.keep
+  cutoff = min(now, end_of_history(stored, oldest, current, promise.drills, now)) - promise.keep
   needed = retention.needed_files(stored, cutoff)
   (missing, misfits) = breaks.find_breaks(stored, needed, cutoff)
   Survey {
@@ -257,25 +267,34 @@ pub fn hides_files(strays: [Stray]) -> Bool {
 // Returns the moment from which cleaning counts the period back. If that were the clock's time,
 // then an archive that had stopped receiving files, or a clock that jumped ahead, would leave
 // nothing.
-fn end_of_history(stored: Archive, oldest: [Size?], current: read Tip?, now: Moment) -> Moment {
+fn end_of_history(
+  stored: Archive,
+  oldest: [Size?],
+  current: read Tip?,
+  drills: Set<Number>,
+  now: Moment,
+) -> Moment {
   proved require chains.are_oldest_backups(stored.files, oldest)
   proved require if current is some(tip) { tip.file < stored.files.size }
 
   claim if current is some(tip) {
     result <= stored.files[tip.file].header.to and every i, file in stored.files {
       if is_reached(stored.files, i)
+          and not file.is_on(drills)
           and file.header.to <= min(now, stored.files[tip.file].header.to) {
         file.header.to <= result
       }
     }
   }
 
-  claim (any i in 0..stored.files.size { is_reached(stored.files, i) })
+  claim is_held_outside_drills(stored.files, drills, result)
     or every file in stored.files { result <= file.header.to }
 
   var newest = stored.files.map(file => file.header.to).min() else return now
   for index, file in stored.files {
-    if oldest[index] is not none and file.header.to <= now { newest = max(newest, file.header.to) }
+    if oldest[index] is not none and not file.is_on(drills) and file.header.to <= now {
+      newest = max(newest, file.header.to)
+    }
   }
 
   // The next segment will need the current tip's chain, even if an old primary has written since.

@@ -99,3 +99,16 @@ test "no branch is current if each settled file is a drill's" {
   expect with_drills([1], trunk() + [landing]).verdict == :only_drills
   expect with_drills([2], [landing]).verdict == :no_files
 }
+
+// It has its own backup, and is from long after the trunk's files.
+fn late_drill() -> List<File> { [backup(2, 20, place(1, 1)), segment(2, 20, place(1, 1))] }
+
+test "a drill doesn't move the period, even if it's all that can be restored" {
+  stalled = trunk("s1-4")
+  expect with_drills([2], stalled + late_drill(), now: 210).cutoff == minute(20)
+  expect with_drills([2], trunk() + late_drill(), now: 210).cutoff == minute(40)
+
+  no_backup = segments(1, [0, 1, 2, 3, 4, 5]) + late_drill()
+  expect with_drills([2], no_backup, now: 210).unneeded_text() == ""
+  expect with_drills([1, 2], trunk() + late_drill(), now: 210).unneeded_text() == ""
+}
