@@ -12,6 +12,9 @@ pub data Misfit { earlier: Text, later: Text }
 // Finds the breaks that the period depends on. Older ones are what cleaning leaves behind.
 pub fn find_breaks(stored: Archive, needed: [Bool], cutoff: Moment) -> (List<Run>, List<Misfit>) {
   proved require retention.is_enough(stored.files, needed, cutoff)
+  proved require every i, file in stored.files {
+    if file.header.to >= cutoff { needed[i] }
+  }
 
   claim gaps.are_absent(stored.files, result.0)
   claim are_all_named(stored.files, cutoff, result.0, result.1)

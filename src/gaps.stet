@@ -93,6 +93,8 @@ pub data Gap {
   // The indexes of the nearest files that a chain might use if the gap were filled.
   far_side: List<Size>,
   missing: List<Run>,
+  // Whether a whole branch is missing, so that nothing shows which earlier one it began on.
+  is_origin_unknown: Bool = false,
 }
 
 // Returns the gap between the file at `index` and the nearest earlier files in its history. Returns
@@ -172,7 +174,11 @@ pub fn gap_before(stored: Archive, index: Size) -> Gap? {
         wanted = fork
       }
       // It could have begun on any earlier branch.
-      :unknown => return Gap { far_side: indexes(0, end), missing: missing + [Run.of(wanted)] }
+      :unknown => return Gap {
+        far_side: indexes(0, end),
+        missing: missing + [Run.of(wanted)],
+        is_origin_unknown: true,
+      }
     }
   }
 }

@@ -423,6 +423,23 @@ test "cleaning goes on past a drill, and lists the drill's files too" with scena
   })
 }
 
+test "cleaning leaves a drill's moments in the period, however old its backup is" with scenarios {
+  with_drill(() => {
+    write_segment("log/2-5", "segment=2/5 parent=1/2", "10:30", "11:05")
+    expect run_on_drill("unneeded", "--drill 2")
+      == CommandResult { stdout: listing("log/1-3 log/1-4") }
+    for name in ["1-3", "1-4"] { remove_file("archive/log/{name}") }
+    expect run_on_drill("plan", "--drill 2 --branch 2 --to tip") == CommandResult {
+      stdout: listing("base/first log/1-1 log/1-2 log/2-3 log/2-4 log/2-5"),
+      stderr: "plan: branch 2, to 2026-03-01T11:05:00Z\n",
+    }
+
+    write_segment("log/1-10", "segment=1/10", "11:30", "11:40")
+    expect run_on_drill("unneeded", "--drill 2").stdout
+      == listing("base/first log/1-1 log/1-2 log/2-3 log/2-4 log/2-5")
+  })
+}
+
 test "each command refuses a bad drill number" with scenarios {
   with_drill(() => {
     command = each("watch", "report", "unneeded", "plan --to tip")

@@ -2,20 +2,36 @@
 import ./archive { Archive, File }
 import ./chains
 import ./gaps
-import ./header { Place }
+import ./header { Number, Place }
 import ./restoring { can_follow, can_restore, has_chain }
 
 // For each file, returns whether a moment at or after `cutoff` depends on it, or would if the
 // missing segments turned up. Segments can land out of order, and a lost one may be found again.
-pub fn needed_files(stored: Archive, cutoff: Moment) -> List<Bool> {
+// A drill only counts where that's what keeps a moment of the period restorable.
+pub fn needed_files(
+  stored: Archive,
+  oldest: [Size?],
+  cutoff: Moment,
+  drills: Set<Number>,
+) -> List<Bool> {
+  proved require chains.are_oldest_backups(stored.files, oldest)
+
   claim is_enough(stored.files, result, cutoff)
   claim every i, file in stored.files {
-    if may_become_base(stored.files, file, cutoff) { result[i] }
+    if file.header.to >= cutoff or may_become_base(stored.files, file, cutoff) {
+      result[i] or file.is_on(drills)
+    }
   }
 
   claim needs_nothing_superseded(stored.files, result, cutoff)
 
   var needed = files_of_period(stored, cutoff)
+  for index, file in stored.files {
+    if file.is_on(drills) {
+      needed[index] = is_restored_across(stored, oldest[index], file, cutoff)
+    }
+  }
+
   for index in reverse 0..stored.files.size {
     invariant every i in index..stored.files.size {
       if needed[i] { is_supported(stored.files, needed, i, cutoff) }
@@ -25,7 +41,7 @@ pub fn needed_files(stored: Archive, cutoff: Moment) -> List<Bool> {
       if needed[i] { has_its_backups(stored.files, needed, i) }
     }
 
-    if needed[index] { mark(edit needed, supports(stored, index, cutoff)) }
+    if needed[index] { mark(edit needed, supports(stored, index, cutoff, drills)) }
   }
 
   needed
@@ -62,6 +78,11 @@ fn files_of_period(stored: Archive, cutoff: Moment) -> List<Bool> {
   })
 }
 
+// Whether `file` is in the period, and `backup`, the oldest that leads to it, is from before.
+fn is_restored_across(stored: Archive, backup: Size?, file: File, cutoff: Moment) -> Bool {
+  backup is some(first) and stored.files[first].header.to < cutoff <= file.header.to
+}
+
 fn mark(edit needed: [Bool], indexes: [Size]) {
   claim every i in 0..needed.size { needed[i] == ((old needed)[i] or indexes.has(i)) }
 
@@ -69,7 +90,7 @@ fn mark(edit needed: [Bool], indexes: [Size]) {
 }
 
 // Returns the earlier files that the one at `index` needs.
-fn supports(stored: Archive, index: Size, cutoff: Moment) -> List<Size> {
+fn supports(stored: Archive, index: Size, cutoff: Moment, drills: Set<Number>) -> List<Size> {
   require index < stored.files.size
 
   claim every i in result { i < index }
@@ -96,7 +117,12 @@ fn supports(stored: Archive, index: Size, cutoff: Moment) -> List<Size> {
 
   place = stored.files[index].place()
   earlier_here = archive.indexes(stored.range_at(place).0, index)
-  if gaps.gap_before(stored, index) is some(gap) { return links + gap.far_side + earlier_here }
+  if gaps.gap_before(stored, index) is some(gap) {
+    // A drill's files aren't kept on the chance that a missing branch began there.
+    far_side =
+      gap.far_side.filter(i => not (gap.is_origin_unknown and stored.files[i].is_on(drills)))
+    return links + far_side + earlier_here
+  }
 
   // Until this place has a sound segment, any of its backups may be the one to replay that on.
   if stored.has_sound_segment(place) { links } else { earlier_here }
@@ -125,14 +151,17 @@ pub fn unneeded_files(stored: Archive, needed: [Bool], cutoff: Moment) -> List<S
   proved require is_enough(stored.files, needed, cutoff)
 
   claim keeps_period_whole(stored.files, result, cutoff)
-  claim every i, file in stored.files { result.has(i) == (file.is_sound() and not needed[i]) }
+  claim every i, file in stored.files {
+    result.has(i) == (file.is_sound() and not needed[i] and file.header.to < cutoff)
+  }
+
   claim every i in result {
     i < stored.files.size and stored.files[i].is_sound() and stored.files[i].header.to < cutoff
   }
 
   var unneeded = List<Size>()
   for index, file in stored.files {
-    if file.is_sound() and not needed[index] { unneeded.push(index) }
+    if file.is_sound() and not needed[index] and file.header.to < cutoff { unneeded.push(index) }
   }
 
   prove every last in 0..stored.files.size {
@@ -182,11 +211,18 @@ pub spec fn needs_nothing_superseded(files: [File], needed: [Bool], cutoff: Mome
   }
 }
 
-// The needed files include all that hold part of the period, and each has what it needs.
+// The needed files include each that holds part of the period and has a chain from before it, and
+// each has what it needs.
 pub spec fn is_enough(files: [File], needed: [Bool], cutoff: Moment) -> Bool {
   needed.size == files.size
-    and (every i, file in files {
-      if file.header.to >= cutoff { needed[i] }
+    and (every last in 0..files.size {
+      every first, backup in files {
+        if backup.is_backup()
+            and backup.header.to < cutoff <= files[last].header.to
+            and has_chain(files, [], first, last) {
+          needed[last]
+        }
+      }
     })
     and every i in 0..files.size {
       if needed[i] { is_supported(files, needed, i, cutoff) }
@@ -233,14 +269,37 @@ proof fn moment_survives(
   moment: Moment,
 ) {
   require is_enough(files, needed, cutoff)
-  require every i in removed { i < files.size and not needed[i] }
+  require every i in removed {
+    i < files.size and not needed[i] and files[i].header.to < cutoff
+  }
+
   require moment >= cutoff and can_restore(files, [], last, moment)
   claim can_restore(files, removed, last, moment)
 
   backups =
     range_list(0, files.size).filter(i => files[i].is_backup() and files[i].header.to <= moment)
   if backups.first_where(i => has_chain(files, [], i, last)) is some(first) {
-    chain_survives(files, needed, removed, cutoff, first, last, moment)
+    if files[first].header.to < cutoff {
+      chain_survives(files, needed, removed, cutoff, first, last, moment)
+    } else {
+      later_chain_survives(files, removed, first, last)
+    }
+  }
+}
+
+// No file of a chain ends before its first one does, so removing those that do can't break it.
+proof fn later_chain_survives(files: [File], removed: [Size], first: Int, last: Int) {
+  require 0 <= first < files.size and 0 <= last < files.size and has_chain(files, [], first, last)
+  require every i in removed {
+    i < files.size and files[i].header.to < files[first].header.to
+  }
+
+  claim has_chain(files, removed, first, last) and files[first].header.to <= files[last].header.to
+  decreases restoring.max_chain_size(files[last])
+
+  links = range_list(0, files.size).filter(i => can_follow(files[i], files[last]))
+  if links.first_where(i => has_chain(files, [], first, i)) is some(before) {
+    later_chain_survives(files, removed, first, before)
   }
 }
 

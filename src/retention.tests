@@ -1,8 +1,9 @@
 import ./samples { backup, minute, names_of, place, segment, segments, with_times }
 
-fn unneeded(files: [File], cutoff: Int) -> Text {
+fn unneeded(files: [File], cutoff: Int, drills: [Number] = []) -> Text {
   stored = Archive.of(files)
-  names_of(stored, unneeded_files(stored, needed_files(stored, minute(cutoff)), minute(cutoff)))
+  needed = needed_files(stored, chains.oldest_backups(stored), minute(cutoff), Set.of(drills))
+  names_of(stored, unneeded_files(stored, needed, minute(cutoff)))
 }
 
 fn trunk() -> List<File> {
@@ -65,4 +66,32 @@ test "a backup past a branch point doesn't replace the one that the new branch n
   files = trunk() + segments(2, [3, 4, 5, 6, 7], place(1, 2))
   expect unneeded(files, 55) == "s1-0"
   expect unneeded(files, 65) == "s1-0 b1-3 s1-3 s1-4 s1-5"
+}
+
+test "a drill keeps its chain for as long as that restores a moment of the period" {
+  files = trunk() + segments(2, [3, 4], place(1, 2))
+  expect unneeded(files, 50, drills: [2]) == "s1-0"
+  expect unneeded(files, 51, drills: [2]) == "s1-0 b1-1 s1-1 s1-2 s2-3 s2-4"
+}
+
+test "a drill keeps nothing that its moments in the period aren't restored from" {
+  fork = place(1, 1)
+  in_period = each<List<File>>(
+    [segment(2, 5, fork)],
+    [backup(2, 4, fork)],
+    [with_times(backup(2, 4, fork), 40, 40)],
+    [backup(2, 5, fork), segment(2, 5, fork)],
+    [File { ..segment(2, 3, fork), flaw: :unsettled }],
+    [File { ..segment(2, 3, fork), flaw: :wrong_size(0) }],
+  )
+  files = trunk() + [segment(2, 2, fork)] + in_period
+  expect unneeded(files, 40) == "s1-0 s1-2"
+  expect unneeded(files, 40, drills: [2]) == "s1-0 b1-1 s1-1 s1-2 s2-2"
+}
+
+test "a drill's files stay for a real branch that began on it, but not for one that's missing" {
+  rehearsed = trunk() + segments(2, [2, 3], place(1, 1))
+  real = segment(3, 5, each(place(2, 3), place(2, 4)))
+  expect unneeded(rehearsed + [real], 55, drills: [2]) == "s1-0 s1-2"
+  expect unneeded(rehearsed + [segment(4, 7, place(3, 6))], 55, drills: [2]) == "s2-2 s2-3"
 }

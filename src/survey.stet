@@ -64,7 +64,8 @@ pub type Survey {
   claim retention.keeps_period_whole(@stored.files, @unneeded, @cutoff)
   claim every i in @unneeded { i < @stored.files.size and @stored.files[i].is_sound() }
   claim every i in @unneeded {
-    not retention.may_become_base(@stored.files, @stored.files[i], @cutoff)
+    @stored.files[i].is_on(@promise.drills)
+      or not retention.may_become_base(@stored.files, @stored.files[i], @cutoff)
   }
   claim if @strays.any(stray => stray.reason is :unreadable(_)) { @unneeded.is_empty() }
   // Old files do get listed, and the cutoff keeps up with the history.
@@ -222,8 +223,15 @@ pub fn Survey.of(found: [Finding], promise: Promise, now: Moment) -> Survey {
   branch_tips = tips.find_tips(stored, oldest)
   current = branch_tips.last_where(tip => not promise.drills.has(tip.branch))
   cutoff = min(now, end_of_history(stored, oldest, current, promise.drills, now)) - promise.keep
-  needed = retention.needed_files(stored, cutoff)
-  (missing, misfits) = breaks.find_breaks(stored, needed, cutoff)
+  needed = retention.needed_files(stored, oldest, cutoff, promise.drills)
+
+  // A drill's breaks are named too, though no files are kept in case they're mended.
+  (missing, misfits) = if promise.drills.is_empty() {
+    breaks.find_breaks(stored, needed, cutoff)
+  } else {
+    breaks.find_breaks(stored, retention.needed_files(stored, oldest, cutoff, Set()), cutoff)
+  }
+
   Survey {
     at: now,
     promise,

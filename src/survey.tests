@@ -112,3 +112,9 @@ test "a drill doesn't move the period, even if it's all that can be restored" {
   expect with_drills([2], no_backup, now: 210).unneeded_text() == ""
   expect with_drills([1, 2], trunk() + late_drill(), now: 210).unneeded_text() == ""
 }
+
+test "a gap in a drill is named, but doesn't hold up cleaning" {
+  found = with_drills([2], trunk() + segments(2, [3, 4], place(1, 1)))
+  expect found.missing_text() == "segment 2/2" and found.verdict == :kept
+  expect found.unneeded_text() == "s1-0 b1-1 s1-1 s1-2"
+}
