@@ -2,7 +2,7 @@
 
 ## Open questions about the spec
 - **May cleaning give up a drill's moments that are in the period?** Cleaning "as if the drill hadn't happened" would remove the old backup and segments that they're restored from, which breaks rule 3. So just those files stay, the drill's own among them, until the drill has left the period. To free them sooner, remove the drill's files by hand.
-- **What if a real branch began on a drill?** The drill's files up to that branch point are then my database's history too, so they stay for as long as any other branch's would.
+- **What if a real branch began on a drill?** The drill's files up to that branch point are then my database's history too, so they stay for as long as any other branch's would. That takes some file to show it. They aren't kept on the chance that a branch with no files began there.
 
 ## Rules that must always hold
 1. A moment is called recoverable only if a complete backup and an unbroken chain of segments lead to it.

@@ -3,9 +3,10 @@
 import ./archive { File }
 import ./chains
 import ./gaps
-import ./header { Header, Place }
+import ./header { Header, Number, Place }
 import ./news
 import ./planning
+import ./report
 import ./samples { as_findings, backup, minute, place, segment, with_times }
 import ./shortfall
 import ./survey { Promise, Survey }
@@ -127,8 +128,9 @@ fn History.now(self) -> Int {
   (@segments.map(s => s.file.place().number).max() else 0) * 10 + 10
 }
 
-fn History.survey(self, keep: Keep) -> Survey {
-  Survey.of(as_findings(@files()), Promise { keep: 1m * keep, max_lag: 24h }, minute(@now()))
+fn History.survey(self, keep: Keep, drills: [Number] = []) -> Survey {
+  promise = Promise { keep: 1m * keep, max_lag: 24h, drills: Set.of(drills) }
+  Survey.of(as_findings(@files()), promise, minute(@now()))
 }
 
 test "the map has exactly the moments that can be restored" (steps: List<Step>) {
@@ -242,6 +244,102 @@ test "in an undamaged archive, each old file that isn't listed is needed" (
     expect file.is_backup() and cleaned.segments.any(s => s.file.place().branch > 1)
     expect cleaned.files().any(other => other.is_segment() and other.place() == file.place())
   }
+}
+
+type Branch = Int where 1 <= it <= 5
+
+test "whichever branches are drills, cleaning costs no moment of the period" (
+  steps: List<Step>,
+  keep: Keep,
+  drills: List<Branch>,
+) {
+  history = history_of(steps)
+  named = drills.first_items(2).map(branch => Number(branch))
+  before = history.survey(keep, named)
+  cleaned = history.with_fate(before.unneeded_names(), :lost)
+  start = (before.cutoff - minute(0)).seconds() / 60
+  expect cleaned.recoverable(start) == history.recoverable(start)
+
+  after = cleaned.survey(keep, named)
+  expect after.verdict == before.verdict
+  expect not news.between(before, after).lines.any(line => line.starts_with("lost"))
+
+  // Cleaning may have taken the only file that showed that a real branch began on a drill.
+  expect after.unneeded.all(i => named.has(after.stored.files[i].place().branch))
+}
+
+// The branches that the database didn't pass through on its way to the segment at `last`.
+fn History.side_branches(self, last: Size) -> List<Number> {
+  var sides = Set.of(@segments.map(s => s.file.place().branch)), at: Size? = last
+  while at is some(here) {
+    _ = sides.swap_remove(@segments[here].file.place().branch)
+    at = @segments[here].previous
+  }
+
+  sides.keys()
+}
+
+// The files that replay the segment at `last` on the newest backup that's no later than `start`.
+fn History.chain_to(self, last: Size, start: Moment) -> List<Text> {
+  var names = List<Text>(), at: Size? = last
+  while at is some(here) and @segments[here].fate.is_whole() {
+    names.push(@segments[here].file.name)
+    if @backups_up_to([here], start).last() is some(taken) { return names + [taken.file.name] }
+    at = @segments[here].previous
+  }
+
+  []
+}
+
+fn expect_drills_change_nothing(history: History, drills: [Number], keep: Keep) {
+  rehearsed = history.files().filter(file => drills.has(file.place().branch))
+  found = history.survey(keep, drills)
+  real = history.files().filter(file => not rehearsed.has(file))
+  without = Survey.of(as_findings(real), Promise { keep: 1m * keep, max_lag: 24h }, found.at)
+  expect found.spans == history.survey(keep).spans
+  expect found.current?.branch == without.current?.branch
+  expect found.verdict
+    == if real.is_empty() and not rehearsed.is_empty() { :only_drills } else { without.verdict }
+  if without.spans.is_empty() {
+    expect found.unneeded.is_empty()
+    return
+  }
+
+  expect found.cutoff == without.cutoff
+  var in_use = List<Text>()
+  for index, written in history.segments {
+    if rehearsed.has(written.file) and written.file.header.to >= without.cutoff {
+      in_use.append(history.chain_to(index, without.cutoff))
+    }
+  }
+
+  ended = rehearsed.filter(file => file.is_sound() and file.header.to < without.cutoff)
+  spare = without.unneeded_names() + ended.map(file => file.name)
+  expect found.unneeded_names().sorted() == spare.filter(name => not in_use.has(name)).sorted()
+  expect history.with_fate(found.unneeded_names(), :lost).survey(keep, drills).unneeded.is_empty()
+}
+
+test "the verdict and cleaning are as without the drills, but for their chains into the period" (
+  steps: List<Step>,
+  keep: Keep,
+  last: u8,
+) {
+  history = history_of([Step.write_with_backup(:stored, :stored)] + steps)
+  drills = history.side_branches(Int(last) % history.segments.size)
+  expect_drills_change_nothing(history, drills, keep)
+}
+
+test "that holds for each mix of mishaps in a drill that comes before a real failover" {
+  history = history_of([
+    :write_with_backup(:stored, each(:stored, :lost)),
+    :write(:stored),
+    :write_with_backup(each(:stored, :lost), :stored),
+    :fail_over(2, each(:stored, :lost, :cut_short)),
+    :write_with_backup(each(:stored, :cut_short), each(:stored, :lost)),
+    :fail_over(2, each(:stored, :lost)),
+    :fail_over(0, :stored),
+  ])
+  for keep in [0, 7, 15, 20, 23] { expect_drills_change_nothing(history, [2], keep) }
 }
 
 // The indexes of the segments that a branch's last one came after, oldest first, and then its own.
@@ -381,6 +479,19 @@ test "whatever the headers say, cleaning doesn't break a kept promise or raise a
   after = Survey.of(as_findings(left), promise, minute(now + 4))
   expect after.verdict is :kept or before.verdict is not :kept
   expect_no_alarm(before, after)
+}
+
+test "whatever the headers say, a drill that no file has changes nothing" (
+  wild: List<Wild>,
+  now: Small,
+  keep: Small,
+  drill: Small,
+) {
+  found = as_findings(wild_files(wild).filter(file => file.place().branch != drill))
+  plain = Promise { keep: 1m * keep, max_lag: 1h }
+  named = Promise { ..plain, drills: Set.of([Number(drill)]) }
+  expect report.full_report(Survey.of(found, named, minute(now * 2)))
+    == report.full_report(Survey.of(found, plain, minute(now * 2)))
 }
 
 test "whatever the headers say, a tip has a plan exactly when the report calls it recoverable" (
