@@ -3,6 +3,7 @@
 ## Open questions about the spec
 - **May cleaning give up a drill's moments that are in the period?** Cleaning "as if the drill hadn't happened" would remove the old backup and segments that they're restored from, which breaks rule 3. So just those files stay, the drill's own among them, until the drill has left the period. To free them sooner, remove the drill's files by hand.
 - **What if a real branch began on a drill?** The drill's files up to that branch point are then my database's history too, so they stay for as long as any other branch's would. That takes some file to show it. They aren't kept on the chance that a branch with no files began there.
+- **May I mend a false alarm that's older than `--drill`?** Say that a damaged copy of a segment names a branch point in the period, but is dated before it, and the sound copy names another. Cleaning lists the sound one, which is then called `missing`, though no moment is lost. Keeping it would change an answer without `--drill`, so I left it.
 
 ## Rules that must always hold
 1. A moment is called recoverable only if a complete backup and an unbroken chain of segments lead to it.
@@ -16,7 +17,7 @@
 9. If there is such a chain, I get a plan, from the newest backup that has one, unless the command refuses.
 10. A segment that `plan` tells me to look for is in that history, and has no sound file.
 11. A drill is never the current branch, and the promise is called kept only if it holds on the highest branch that isn't one.
-12. Without `--drill`, no branch is taken for a drill, and no rule about drills changes an answer.
+12. Without `--drill`, every answer is as it was before there was such an option.
 
 ## Other rules
 - Only a file's header and size are checked. Damage inside the body isn't noticed, and nor is a file that was given its full length and then abandoned.

@@ -481,6 +481,23 @@ test "whatever the headers say, cleaning doesn't break a kept promise or raise a
   expect_no_alarm(before, after)
 }
 
+// A long run of the test above finds this false alarm. NOTES.md says why it hasn't been mended.
+test "a misdated, damaged copy gets a cleaned segment called missing, though nothing is lost" {
+  sound = with_times(segment(2, 2), 0, 0)
+  damaged = File { ..with_times(segment(2, 2, place(1, 1)), 0, 0), name: "x", flaw: :wrong_size(0) }
+  left = [
+    with_times(backup(1, 1), 2, 2),
+    with_times(segment(1, 1), 1, 6),
+    with_times(segment(3, 0), 0, 1),
+    damaged,
+  ]
+  promise = Promise { keep: 0s, max_lag: 1h }
+  before = Survey.of(as_findings(left + [sound]), promise, minute(4))
+  after = Survey.of(as_findings(left), promise, minute(4))
+  expect before.unneeded_names() == ["s2-2"] and after.spans == before.spans
+  expect news.between(before, after).lines[0] == "missing: segment 2/2"
+}
+
 test "whatever the headers say, a drill that no file has changes nothing" (
   wild: List<Wild>,
   now: Small,
