@@ -64,7 +64,7 @@ pub type Survey {
   claim retention.keeps_period_whole(@stored.files, @unneeded, @cutoff)
   claim every i in @unneeded { i < @stored.files.size and @stored.files[i].is_sound() }
   claim every i in @unneeded {
-    @stored.files[i].is_on(@promise.drills)
+    @promise.drills.has(@stored.files[i].place().branch)
       or not retention.may_become_base(@stored.files, @stored.files[i], @cutoff)
   }
   claim if @strays.any(stray => stray.reason is :unreadable(_)) { @unneeded.is_empty() }
@@ -79,7 +79,7 @@ pub type Survey {
   claim if @current is some(tip) {
     every i, file in @stored.files {
       if is_reached(@stored.files, i)
-          and not file.is_on(@promise.drills)
+          and not @promise.drills.has(file.place().branch)
           and file.header.to <= min(@at, @stored.files[tip.file].header.to) {
         @cutoff >= file.header.to - @promise.keep
       }
@@ -88,8 +88,10 @@ pub type Survey {
   // A stalled archive or a wrong clock doesn't empty it.
   claim if @current is some(tip) { @cutoff <= @stored.files[tip.file].header.to - @promise.keep }
   // Nor does a drill, however recent it is. This also covers an archive with nothing recoverable.
-  claim @unneeded.is_empty()
-    or is_held_outside_drills(@stored.files, @promise.drills, @cutoff + @promise.keep)
+  claim every i in @unneeded {
+    @stored.files[i].header.to < @cutoff
+      and is_held_outside_drills(@stored.files, @promise.drills, @cutoff + @promise.keep)
+  }
   claim gaps.are_absent(@stored.files, @missing)
   claim breaks.are_all_named(@stored.files, @cutoff, @missing, @misfits)
   claim is_right_verdict(@stored.files, @strays, @current, @promise, @at, @verdict)
