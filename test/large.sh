@@ -33,6 +33,18 @@ howfar plan top --to tip > out
 { echo top/b0; seq -f 'top/s%.0f' 0 $((count - 1)); } | cmp - out
 mv later/* top
 
+# An old drill changes nothing, except that its own file is listed too.
+howfar unneeded top > listed
+howfar plan top --to tip > planned
+sed 's|segment=1/1|segment=999/1 parent=1/0|' top/s1 > top/drill
+howfar report top --drill 999 > out
+grep -q '^branch 999 after 1/0 (drill): ' out
+howfar unneeded top --drill 999 > out
+{ cat listed; echo top/drill; } | cmp - out
+howfar --drill 999 plan top --to tip --drill 998 > out
+cmp planned out
+rm top/drill
+
 start_watcher
 
 # The oldest segment of the period is the one that ends just as it starts.
