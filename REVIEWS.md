@@ -77,3 +77,70 @@ branch 1 from bug 3, with `--keep 3h`.
 - **A program that holds a write lease on one file, and doesn't give it up, stalls everything.** `report`
   and the watcher both waited 45 s, and the map stayed in place meanwhile.
 - **A misdated, damaged copy gets a cleaned segment called missing,** as NOTES.md's third question says.
+
+## 2027-01-08, a second review, at 647f6b3
+
+I read all the code, and ran the built program where the first review hadn't. I tried files and folders
+that can't be read for want of permission, before and during a watch. I tried an overflow of inotify's
+queue, folders renamed to and from a dot, `nohup`, a blocked named pipe, a log kept in the archive, an
+archive inside another, a leap second, and the largest numbers. I landed 54,000 segments under one
+watcher, whose memory stayed level. I timed 20,000 failovers, 2,000 drills, 50,000 gaps, 100 copies of an
+archive, and 43,200 backups in one segment (7 s, and the others under 2 s). And I followed 3,000 random
+databases for up to 35 hours each, with failovers, drills, and late, cut and lost files. Those were cleaned
+every hour, with a `report` after each single removal. I didn't try NFS or mounts.
+
+I found three more bugs, numbered on from the first review's. Bug 4 loses data.
+
+### Bugs
+
+**4. If two promotions took one branch number, cleaning lists the backup and segments behind a gap, and
+the period can't be restored once the missing segment is back.**
+- Input: segments of an hour each, ending now. They are 1/5 to 1/7, and after a failover, 2/8 to 2/13
+  (`parent=1/7`). There are backups at the starts of 1/5 and 2/13. An earlier drill also took the number 2,
+  and left one file, 2/3 (`parent=1/2`, from 11 h ago to 10 h ago). It's cut short, so cleaning has never
+  listed it. With `--keep 3h` and no `--drill`, the promise is kept. Now move 2/8 out of the archive, remove
+  what `unneeded` prints, and put 2/8 back.
+- Right answer: `missing: segment 2/8`, nothing unneeded, and then `promise: kept` again. That's what
+  happens without the drill's file. NOTES.md says that the files on the far side of a gap stay, in case the
+  missing segment turns up, and it allows for two promotions with one number.
+- What it did: `report` said `missing: segments 2/3 to 2/8`, though 2/4 to 2/7 never existed. `unneeded`
+  listed the backup in 1/5, and 1/5 to 1/7, which is all that leads to 2/8. With 2/8 back, the promise
+  stayed broken, no segment was called missing, and `plan` for 2 h ago exited with 1. Two of the period's
+  three hours were gone for good. The same four files are listed if the drill's file is sound.
+
+**5. A map that couldn't be saved goes on saying `promise: kept`, for minutes after it could be.**
+- Input: branch 1 from bug 3, and `watch --keep 3h --map DIR/map`, run without root's power to ignore file
+  modes. Run `chmod 555 DIR`, remove 1/8, wait 6 s, and run `chmod 755 DIR`. Then leave the archive alone.
+- Right answer: once DIR can be written, the map soon says BROKEN, or goes. NOTES.md says that the map is
+  removed when it can't be saved, and its rule 6 that a quiet folder's map is what a fresh look would give.
+- What it did: it printed the loss, and logged that it could neither save nor remove the map. The file
+  still said `promise: kept` for 293 s after DIR was mended, which is until the next `--rescan`.
+
+**6. With no drill and no misdated file, cleaning gets a segment called missing that nothing needs.**
+- Input: 1/0 (14 h to 13 h ago) is cut short, and 1/5 (9 h to 8 h ago) has a backup at its start. Branch 2
+  (`parent=1/5`) has lost 2/6, and has 2/7 (7 h to 6 h ago). Branch 3 (`parent=2/6`) has 3/7 (7 h to 1 h ago),
+  and 3/8 up to now, with a backup at its start. With `--keep 3h`, start `watch`, which rightly names just
+  2/6. Remove what `unneeded` prints.
+- Right answer: no new alarm. README.md says that cleaning raises none, and its exceptions don't cover
+  this. Finding 1/0 would restore nothing in the period.
+- What it did: `unneeded` listed 2/7, and once that had gone, the watcher printed `missing: segment 1/0`.
+  A fresh `report` names it too.
+
+### For the owner to decide
+
+README.md or NOTES.md allows each of these, or the program couldn't know better, but they could hurt. I saw
+each one. They start from branch 1 of bug 3, with `--keep 3h`.
+
+- **`plan` doesn't mention a newer file that it passed over.** If a failover's only segment, 2/8
+  (`parent=1/7`), is still open for writing, `plan --to tip` exits with 0 and restores the old branch
+  through 1/9, past the branch point. If 1/9 is cut to nothing, it exits with 0 and stops at 1/8. Neither
+  has a warning, and only `report` shows the `unsettled` or `ignored` file.
+- **Nothing says that two promotions took one number.** Without 1/9, add a drill's 2/9 (`parent=1/8`), and
+  a later, real failover's 2/8 (`parent=1/7`). With no `--drill`, the promise is called kept on the drill's
+  tip, `plan --to tip` restores the drill, and no line shows that the files disagree.
+- **A restorable drill is lost if one of its old files is unsettled just as cleaning looks.** With a drill
+  after 1/2 that runs into the period, and 1/1 open for writing but unchanged, `unneeded --drill 2` lists
+  the drill's only backup, 1/0 and 1/2. A real branch's files would stay.
+- **A branch that was left behind can be cleaned before its last segment lands.** With a failover after 1/2,
+  and branch 1 archived only up to 1/5, everything on it after 1/2 is listed. If 1/6 is then fetched from the
+  dead server, its moments in the period can't be restored.
