@@ -450,6 +450,61 @@ test "each command refuses a bad drill number" with scenarios {
   })
 }
 
+// The start of segment `number`, where 0 starts at 10:00 and each lasts ten minutes.
+fn start_of(number: Int) -> Text { "{10 + number / 6}:{number % 6}0" }
+
+// Branch 2 began after 1/7, and has lost 2/8. An earlier promotion also took the number 2, and left
+// a segment with this body.
+fn with_leftover(body: Str, scene: fn()) {
+  scenarios.run(main, autostart: false, () => {
+    for n in 5..=7 {
+      write_segment("log/1-{n}", "segment=1/{n}", start_of(n), start_of(n + 1))
+    }
+
+    for n in 9..=13 {
+      write_segment("log/2-{n}", "segment=2/{n} parent=1/7", start_of(n), start_of(n + 1))
+    }
+
+    write_backup("base/first", "segment=1/5", start_of(5))
+    write_backup("base/last", "segment=2/13 parent=1/7", start_of(13))
+    write_segment("log/2-3", "segment=2/3 parent=1/2", start_of(3), start_of(4), body)
+    scene()
+  })
+}
+
+fn lines_about(word: Str, text: Str) -> Text {
+  text.lines().filter(line => line.starts_with("{word}: ")).join("; ")
+}
+
+test "what lies behind a gap stays, though another promotion took the same number" with scenarios {
+  with_leftover("bo", () => {
+    expect run_on_drill("unneeded", "") == CommandResult {}
+    expect lines_about("missing", run_on_drill("report", "").stdout) == "missing: segment 2/8"
+    remove_file("archive/log/2-9")
+    expect run_on_drill("unneeded", "") == CommandResult {}
+  })
+}
+
+test "so it does if the other promotion's segment is whole" with scenarios {
+  with_leftover("body", () => {
+    expect run_on_drill("unneeded", "") == CommandResult { stdout: listing("log/2-3") }
+    expect lines_about("missing", run_on_drill("report", "").stdout) == "missing: segment 2/8"
+  })
+}
+
+test "another promotion's file doesn't keep what the period can do without" with scenarios {
+  with_leftover("bo", () => {
+    write_segment("log/1-4", "segment=1/4", start_of(4), start_of(5))
+    write_backup("base/early", "segment=1/4", start_of(4))
+    expect run_on_drill("unneeded", "") == CommandResult { stdout: listing("base/early log/1-4") }
+
+    for name in ["base/early", "log/1-4"] { remove_file("archive/{name}") }
+    write_backup("base/middle", "segment=2/10 parent=1/7", start_of(10))
+    expect run_on_drill("unneeded", "")
+      == CommandResult { stdout: listing("base/first log/1-5 log/1-6 log/1-7 log/2-9") }
+  })
+}
+
 // Starts a watcher, and waits for its first report.
 fn start_watching(extra: Str = "") -> HostProcess {
   process = start_command("watch top --map map {options} {extra}")
