@@ -107,6 +107,16 @@ pub fn gap_before(stored: Archive, index: Size) -> Gap? {
   }
 
   claim if result is some(gap) { are_absent(stored.files, gap.missing) }
+
+  // It names no segment that the file's branch can't have had, since it began later.
+  claim if result is some(gap) and stored.files[index].header.parent is some(fork) {
+    every place: Place {
+      if is_in_runs(gap.missing, place) and place.branch == stored.files[index].place().branch {
+        place.number > fork.number
+      }
+    }
+  }
+
   claim every place: Place {
     if is_lacking_before(stored.files, stored.files[index], place) {
       result is some(gap) and is_in_runs(gap.missing, place)

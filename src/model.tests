@@ -246,6 +246,99 @@ test "in an undamaged archive, each old file that isn't listed is needed" (
   }
 }
 
+// A file from another promotion, which took a branch number that the database has too. It began
+// after the segment at `fork` in `History.segments`, and this file is `skipped` segments on.
+data Leftover { fork: Size, branch: Size, skipped: Small, is_backup: Bool, is_whole: Bool }
+
+fn History.file_of(self, leftover: Leftover) -> File? {
+  parent = @segments[leftover.fork % @segments.size].file.place()
+  later = @segments.map(s => s.file.place().branch).filter(branch => branch > parent.branch)
+  if later.is_empty() { return none }
+  branch = later[leftover.branch % later.size]
+  number = parent.number + 1 + leftover.skipped
+  file = if leftover.is_backup {
+    backup(branch, number, parent)
+  } else {
+    segment(branch, number, parent)
+  }
+
+  named = File { ..file, name: "{file.name} after {parent}" }
+  as_stored(named, if leftover.is_whole { :stored } else { :cut_short })
+}
+
+fn is_on_map(found: Survey, branch: Int, moment: Moment) -> Bool {
+  found.spans.any(span => span.branch == branch and span.from <= moment <= span.to)
+}
+
+fn expect_repairs_despite(leftovers: [Leftover], history: History, keep: Keep) {
+  others = Set.of(leftovers.filter_map(leftover => history.file_of(leftover))).keys()
+  promise = Promise { keep: 1m * keep, max_lag: 24h }
+  now = minute(history.now())
+  removed = Survey.of(as_findings(history.files() + others), promise, now).unneeded_names()
+
+  filled = history.with_fate(history.segments.map(s => s.file.name), :stored).files() + others
+  untouched = Survey.of(as_findings(filled), promise, now)
+  cleaned = Survey.of(as_findings(filled.filter(file => not removed.has(file.name))), promise, now)
+  start = now - promise.keep
+  for file in history.files().filter(file => file.header.to >= start) {
+    branch = file.place().branch
+    for moment in [max(file.header.from, start), file.header.to] {
+      expect is_on_map(cleaned, branch, moment) or not is_on_map(untouched, branch, moment)
+    }
+  }
+}
+
+test "cleaning costs nothing that filling the gaps brings back, whatever other promotions left" (
+  leftovers: List<Leftover>,
+  steps: List<Step>,
+  keep: Keep,
+) {
+  history = history_of([Step.write_with_backup(:stored, :stored)] + steps)
+  expect_repairs_despite(leftovers.first_items(4), history, keep)
+}
+
+test "that holds for each mix of gaps around two failovers, and each leftover of a promotion" {
+  history = history_of([
+    :write_with_backup(:stored, :stored),
+    :write_with_backup(:stored, each(:stored, :lost)),
+    :write(each(:stored, :lost)),
+    :fail_over(0, each(:stored, :lost)),
+    :write(each(:stored, :lost, :cut_short)),
+    :fail_over(0, each(:stored, :lost)),
+    :write_with_backup(:stored, :stored),
+  ])
+  for fork in 0..5 {
+    for skipped in 0..4 {
+      whole = Leftover { fork, branch: 0, skipped, is_backup: false, is_whole: true }
+      expect_repairs_despite([whole], history, 8)
+      expect_repairs_despite([Leftover { ..whole, is_whole: false }], history, 8)
+      expect_repairs_despite([whole, Leftover { ..whole, is_backup: true }], history, 8)
+    }
+  }
+}
+
+test "what a promotion left before the last branch began changes no gap, and no other listing" (
+  leftovers: List<Leftover>,
+  steps: List<Step>,
+  first: Fate,
+  keep: Keep,
+) {
+  start: List<Step> = [:write_with_backup(:stored, :stored), :write(:stored), :write(:stored)]
+  history = history_of(start + steps.first_items(8) + [:fail_over(0, first), :write(:stored)])
+  last = history.segments[history.segments.size - 1].file.header
+  plain = history.survey(keep)
+  others = leftovers.filter_map(leftover => history.file_of(leftover)).filter(file => {
+    file.place().branch == last.place.branch
+      and file.header.to < plain.cutoff
+      and file.place().number < last.place.number - 1
+  })
+
+  found = Survey.of(as_findings(history.files() + others), plain.promise, plain.at)
+  expect found.missing == plain.missing
+  expect found.unneeded_names().filter(name => not others.any(file => file.name == name))
+    == plain.unneeded_names()
+}
+
 type Branch = Int where 1 <= it <= 5
 
 test "whichever branches are drills, cleaning costs no moment of the period" (
