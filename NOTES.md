@@ -17,7 +17,7 @@
 9. If there is such a chain, I get a plan, from the newest backup that has one, unless the command refuses.
 10. A segment that `plan` tells me to look for is in that history, and has no sound file.
 11. A drill is never the current branch, and the promise is called kept only if it holds on the highest branch that isn't one.
-12. Without `--drill`, every answer is as it was before there was such an option.
+12. If I clean while my database's history has a gap, and then fill it, I can restore as much of the period as if I hadn't cleaned, whatever another promotion left under its branch number.
 
 ## Other rules
 - Only a file's header and size are checked. Damage inside the body isn't noticed, and nor is a file that was given its full length and then abandoned.
@@ -35,6 +35,8 @@
 - A backup stays while its own segment is in the period but is still landing or damaged. So does a shorter copy of that segment.
 - A file whose number comes straight after a file of the period stays, however early it's dated.
 - The files on the far side of a gap stay, in case the missing segment turns up. If a whole branch is missing, all the files of lower branches stay, except for drills'.
+- A file with the same branch number but another `parent` is another promotion's, and a gap is named and kept as if it weren't there. If it's a sound segment in the place of one of mine, that place isn't called missing.
+- If the segment that a branch began after is missing, damaged or a misfit, nothing shows which promotion wrote it. So whatever it could be replayed on stays, on lower branches too. The gap is still named only back to the nearest file with that branch number.
 - Gaps that the period doesn't depend on aren't named, and nor is anything before the archive's first file, by branch and then by number.
 - An `unneeded` line is about the file that had the name then. If that goes and the name comes back later, there's no `keep` line, so remove files by the `unneeded` command and not by the news.
 - A gap that has been told is told again if its bounds change.

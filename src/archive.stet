@@ -18,6 +18,11 @@ pub fn File.is_settled(self) -> Bool { @flaw is not some(:unsettled) }
 pub fn File.is_sound_segment(self) -> Bool { @is_sound() and @is_segment() }
 pub fn File.is_on(self, branches: Set<Number>) -> Bool { branches.has(@place().branch) }
 
+// Whether the files are from two promotions that took the same branch number.
+pub fn File.is_rival_of(self, other: File) -> Bool {
+  @place().branch == other.place().branch and @header.parent != other.header.parent
+}
+
 pub type Archive { pub readonly files: List<File> }
   // So every file comes after those that a restore applies before it.
   claim every later in 0..@files.size {

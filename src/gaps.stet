@@ -160,19 +160,16 @@ pub fn gap_before(stored: Archive, index: Size) -> Gap? {
       }
     }
 
-    (_, end) = stored.range_at(wanted)
+    end = end_of_far_side(stored, file, wanted)
     if end == 0 {
       return if missing.is_empty() { none } else { Gap { far_side: [], missing } }
     }
 
     nearest = stored.files[end - 1].place()
     if nearest.branch == wanted.branch {
-      if not stored.has_sound_segment(nearest) { missing.push(Run.of(nearest)) }
-      if nearest != wanted {
-        missing.push(Run { ..Run.of(wanted), first: nearest.number + 1 })
-      }
-
-      return Gap { far_side: indexes(stored.range_at(nearest).0, end), missing }
+      missing.append(absent_parts(stored, Run { ..Run.of(wanted), first: nearest.number }))
+      (start, past) = stored.range_at(nearest)
+      return Gap { far_side: indexes(start, past), missing }
     }
 
     // This branch has nothing earlier, so the search goes on from where it began.
@@ -180,7 +177,7 @@ pub fn gap_before(stored: Archive, index: Size) -> Gap? {
     match origin(stored.files.get(witness)?.header, wanted) {
       :first_branch => return Gap { far_side: [], missing: missing + [Run.of(wanted)] }
       :after(fork) => {
-        missing.push(Run { ..Run.of(wanted), first: fork.number + 1 })
+        missing.append(absent_parts(stored, Run { ..Run.of(wanted), first: fork.number + 1 }))
         wanted = fork
       }
       // It could have begun on any earlier branch.
@@ -193,8 +190,145 @@ pub fn gap_before(stored: Archive, index: Size) -> Gap? {
   }
 }
 
+// Returns the index just after the nearest file, up to `wanted`, that isn't a rival of `file`. A
+// sound segment at `wanted` counts even if it is one, since that's a misfit and not missing.
+fn end_of_far_side(stored: Archive, file: File, wanted: Place) -> Size {
+  claim result <= stored.files.size
+  claim every i, other in stored.files {
+    if i < result {
+      other.place() <= wanted
+    } else {
+      other.place() > wanted or other.is_rival_of(file)
+    }
+  }
+
+  claim if has_sound_segment_at(stored.files, wanted) {
+    result > 0 and stored.files[result - 1].place() == wanted
+  } else {
+    result == 0 or not stored.files[result - 1].is_rival_of(file)
+  }
+
+  (_, end) = stored.range_at(wanted)
+  if stored.has_sound_segment(wanted) { return end }
+  last = stored.files[..end].find_last_where(other => not other.is_rival_of(file)) else return 0
+  last + 1
+}
+
+// Returns the earlier files that the one at `index` would need if those that `gap_before` goes by
+// turned out to be another promotion's.
+pub fn other_far_sides(
+  stored: Archive,
+  index: Size,
+  cutoff: Moment,
+  drills: Set<Number>,
+) -> List<Size> {
+  require index < stored.files.size
+
+  claim every i in result { i < index }
+  claim every start: Place {
+    file = stored.files[index]
+    if all_descend_from(stored.files, start)
+        and (start < file.place()
+          or (start == file.place()
+            and not file.is_sound_segment()
+            and has_sound_segment_at(stored.files, start)))
+        and (file.place().branch == start.branch or is_origin_known(stored.files, file)) {
+      result.is_empty()
+    }
+  }
+
+  file = stored.files[index]
+  fork = file.header.parent else return []
+  if file.header.to >= cutoff and has_sound_rival(stored, file.place(), file) {
+    return whole_promotion(stored, index, fork, drills)
+  }
+
+  gap = gap_before(stored, index) else return []
+  previous = file.header.previous_place() else panic("a file with a parent has a segment before it")
+  if stored.files[..end_of_far_side(stored, file, previous)].last() is some(nearest)
+      and nearest.place().branch == file.place().branch {
+    is_taken = has_sound_rival(stored, nearest.place(), file)
+    return if is_taken { whole_promotion(stored, index, fork, drills) } else { [] }
+  }
+
+  // The gap reaches the branch point.
+  is_misfit = file.is_sound_segment() and gap.missing.is_empty()
+  if stored.has_sound_segment(fork) and not is_misfit { return [] }
+
+  // No promotion takes the first branch's number.
+  (_, end) = stored.range_at(fork)
+  if stored.files[..end].all(other => is_of_first_branch(other, fork.branch)) { return [] }
+  possible_origins(stored, fork, drills)
+}
+
+// The sound segments at one place all have the same header, so one can stand for them.
+fn has_sound_rival(stored: Archive, place: Place, file: File) -> Bool {
+  claim result == any other in stored.files {
+    other.place() == place and other.is_sound_segment() and other.is_rival_of(file)
+  }
+
+  stored.files_at(place).last_where(other => other.is_sound_segment()) is some(sound)
+    and sound.is_rival_of(file)
+}
+
+// Returns the earlier files of the same promotion as the one at `index`, and those that it began
+// on.
+fn whole_promotion(stored: Archive, index: Size, fork: Place, drills: Set<Number>) -> List<Size> {
+  proved require index < stored.files.size and stored.files[index].header.parent == fork
+
+  claim every i in result { i < index }
+
+  file = stored.files[index]
+  (start, end) = stored.range_at(fork)
+  own = indexes(end, index).filter(i => {
+    stored.files[i].place().branch == file.place().branch and stored.files[i].header.parent == fork
+  })
+
+  if stored.has_sound_segment(fork) { return own + indexes(start, end) }
+  own + possible_origins(stored, fork, drills)
+}
+
+fn is_of_first_branch(file: File, branch: Number) -> Bool {
+  file.place().branch == branch and file.header.parent is none
+}
+
+// Returns the files that may lead to the segment at `fork`, once that turns up. Nothing says which
+// promotion wrote it, and that one may have no file here. On each branch in turn, the segments that
+// are missing can reach back only as far as a sound one, which they would contradict.
+fn possible_origins(stored: Archive, fork: Place, drills: Set<Number>) -> List<Size> {
+  claim every i in result { i < stored.files.size and stored.files[i].place() <= fork }
+
+  var origins = List<Size>(), limit: Header? = none
+  for index in reverse 0..stored.range_at(fork).1 {
+    file = stored.files[index]
+    place = file.place()
+    if place.number > fork.number or (place.branch < fork.branch and file.is_on(drills)) {
+      continue
+    }
+
+    if limit is some(sound)
+        and sound.place.branch == place.branch
+        and sound.parent == file.header.parent
+        and place.number < sound.place.number {
+      continue
+    }
+
+    origins.push(index)
+    is_next_limit = if limit is some(sound) {
+      place.branch + 1 == sound.place.branch and place.number <= sound.place.number
+    } else {
+      place.branch == fork.branch and place.number < fork.number
+    }
+
+    if file.is_sound_segment() and is_next_limit { limit = file.header }
+  }
+
+  origins
+}
+
 // Whether `place` has no sound segment, and lies between `file` and the nearest earlier file on the
 // branch of the segment before it. That segment counts if the archive has any earlier file at all.
+// Rivals of `file` count for neither, unless that segment is one.
 pub spec fn is_lacking_before(files: [File], file: File, place: Place) -> Bool {
   previous = file.header.previous_place() else return false
   stands_for_its_place = file.is_sound_segment() or not has_sound_segment_at(files, file.place())
@@ -202,9 +336,14 @@ pub spec fn is_lacking_before(files: [File], file: File, place: Place) -> Bool {
     and place.branch == previous.branch
     and place.number <= previous.number
     and not has_sound_segment_at(files, place)
-    and (every other in files { not place < other.place() <= previous })
+    and not has_sound_segment_at(files, previous)
+    and (every other in files {
+      other.is_rival_of(file) or not place < other.place() <= previous
+    })
     and any other in files {
-      other.place() <= place and (place == previous or other.place().branch == place.branch)
+      other.place() <= place
+        and not other.is_rival_of(file)
+        and (place == previous or other.place().branch == place.branch)
     }
 }
 
@@ -218,17 +357,29 @@ pub spec fn is_off_previous(files: [File], file: File) -> Bool {
 }
 
 // Whether `start` has a file, and each later branch began at or after it, from a branch that has
-// some file up to that point.
+// some file up to that point. From there on, no two promotions show under one number.
 pub spec fn all_descend_from(files: [File], start: Place) -> Bool {
-  (any file in files { file.place() == start }) and every file in files {
-    if file.place() > start and file.header.parent is some(fork) {
-      if file.place().branch == start.branch {
-        fork.number < start.number
-      } else {
+  (any file in files { file.place() == start })
+    and (every a in files {
+      every b in files {
+        if a.place() >= start and b.place() >= start { not a.is_rival_of(b) }
+      }
+    })
+    and every file in files {
+      if file.place().branch > start.branch and file.header.parent is some(fork) {
         fork >= start and has_branch_up_to(files, fork)
       }
     }
-  }
+}
+
+// Whether it's known which promotion the file's branch began on.
+pub spec fn is_origin_known(files: [File], file: File) -> Bool {
+  fork = file.header.parent else return true
+  (has_sound_segment_at(files, fork)
+      and not (file.header.previous_place() == fork and is_off_previous(files, file)))
+    or every other in files {
+      if other.place() <= fork { is_of_first_branch(other, fork.branch) }
+    }
 }
 
 pub spec fn has_branch_up_to(files: [File], place: Place) -> Bool {

@@ -42,6 +42,14 @@ test "if a whole branch is missing, any file of an earlier one may be on the far
     == "segment 2/6 after s1-1 s1-2"
 }
 
+test "another promotion's files neither end a gap nor widen it" {
+  leftover = segment(2, 3, place(1, 2))
+  expect last_gap([segment(1, 7), leftover, segment(2, 9, place(1, 7))]) == "segment 2/8 after s1-7"
+  expect last_gap([segment(1, 1), leftover, segment(2, 5, place(1, 1))])
+    == "segment 2/2, segment 2/4 after s1-1"
+  expect last_gap([leftover, segment(2, 9, place(1, 7))]) == "none"
+}
+
 test "neighbors that don't fit have a gap with nothing missing" {
   expect last_gap([segment(1, 1), with_times(segment(1, 2), 21, 30)]) == " after s1-1"
 }

@@ -270,6 +270,18 @@ fn is_on_map(found: Survey, branch: Int, moment: Moment) -> Bool {
   found.spans.any(span => span.branch == branch and span.from <= moment <= span.to)
 }
 
+// The period's segments that one of its files shows to have been written, though they may be lost.
+fn History.known_segments(self, start: Moment) -> List<File> {
+  held = @backups.filter(b => b.fate is not :lost and b.file.header.to >= start)
+  var known = Set.of(held.map(b => b.segment))
+  for index, written in reverse @segments {
+    if written.fate is not :lost { known.add(index) }
+    if known.has(index) and written.previous is some(previous) { known.add(previous) }
+  }
+
+  known.map(index => @segments[index].file).filter(file => file.header.to >= start)
+}
+
 fn expect_repairs_despite(leftovers: [Leftover], history: History, keep: Keep) {
   others = Set.of(leftovers.filter_map(leftover => history.file_of(leftover))).keys()
   promise = Promise { keep: 1m * keep, max_lag: 24h }
@@ -280,7 +292,7 @@ fn expect_repairs_despite(leftovers: [Leftover], history: History, keep: Keep) {
   untouched = Survey.of(as_findings(filled), promise, now)
   cleaned = Survey.of(as_findings(filled.filter(file => not removed.has(file.name))), promise, now)
   start = now - promise.keep
-  for file in history.files().filter(file => file.header.to >= start) {
+  for file in history.known_segments(start) {
     branch = file.place().branch
     for moment in [max(file.header.from, start), file.header.to] {
       expect is_on_map(cleaned, branch, moment) or not is_on_map(untouched, branch, moment)

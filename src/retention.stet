@@ -47,6 +47,49 @@ pub fn needed_files(
   needed
 }
 
+// Adds to `needed` what a gap's segments could need, if another promotion took their branch's
+// number too. That's only a guess, so the breaks behind those files aren't named.
+pub fn kept_files(
+  stored: Archive,
+  oldest: [Size?],
+  needed: [Bool],
+  cutoff: Moment,
+  drills: Set<Number>,
+) -> List<Bool> {
+  proved require chains.are_oldest_backups(stored.files, oldest)
+  proved require is_enough(stored.files, needed, cutoff)
+  proved require needs_nothing_superseded(stored.files, needed, cutoff)
+
+  claim is_enough(stored.files, result, cutoff)
+  claim every i in 0..needed.size {
+    if needed[i] { result[i] }
+  }
+
+  claim needs_nothing_superseded(stored.files, result, cutoff)
+
+  var kept = copy needed
+  for index in reverse 0..stored.files.size {
+    invariant kept.size == needed.size and every i in 0..needed.size {
+      if needed[i] { kept[i] }
+    }
+
+    invariant every i in index..stored.files.size {
+      if kept[i] { is_supported(stored.files, kept, i, cutoff) }
+    }
+
+    invariant needs_nothing_superseded(stored.files, kept, cutoff)
+
+    if not kept[index] { continue }
+    if not needed[index] { mark(edit kept, supports(stored, index, cutoff, drills)) }
+    is_safe = oldest[index] is some(first) and stored.files[first].header.to <= cutoff
+    if stored.files[index].is_backup() or not is_safe {
+      mark(edit kept, gaps.other_far_sides(stored, index, cutoff, drills))
+    }
+  }
+
+  kept
+}
+
 // For each file, returns whether it belongs to the period, by its own times or by its place.
 fn files_of_period(stored: Archive, cutoff: Moment) -> List<Bool> {
   claim result.size == stored.files.size
@@ -146,7 +189,7 @@ pub fn base_moment(stored: Archive, index: Size, cutoff: Moment) -> Moment? {
   stored.files[try bases.max_by(i => stored.files[i].header.to)].header.to
 }
 
-// Returns the indexes of the files that can be removed. `needed` comes from `needed_files`.
+// Returns the indexes of the files that can be removed. `needed` comes from `kept_files`.
 pub fn unneeded_files(stored: Archive, needed: [Bool], cutoff: Moment) -> List<Size> {
   proved require is_enough(stored.files, needed, cutoff)
 
@@ -190,9 +233,12 @@ pub spec fn keeps_period_whole(files: [File], removed: [Size], cutoff: Moment) -
 
 // Whether the history can do without all that's before `start`. That segment can be replayed on a
 // backup from no later than `cutoff`, no earlier file holds part of the period, and no later branch
-// began before it.
+// began before it, or may have.
 pub spec fn is_fresh_start(files: [File], start: Place, cutoff: Moment) -> Bool {
   gaps.all_descend_from(files, start)
+    and (every file in files {
+      if file.place().branch > start.branch { gaps.is_origin_known(files, file) }
+    })
     and (any segment in files {
       segment.place() == start and any backup in files { is_base(backup, segment, cutoff) }
     })

@@ -2,8 +2,10 @@ import ./samples { backup, minute, names_of, place, segment, segments, with_time
 
 fn unneeded(files: [File], cutoff: Int, drills: [Number] = []) -> Text {
   stored = Archive.of(files)
-  needed = needed_files(stored, chains.oldest_backups(stored), minute(cutoff), Set.of(drills))
-  names_of(stored, unneeded_files(stored, needed, minute(cutoff)))
+  oldest = chains.oldest_backups(stored)
+  needed = needed_files(stored, oldest, minute(cutoff), Set.of(drills))
+  kept = kept_files(stored, oldest, needed, minute(cutoff), Set.of(drills))
+  names_of(stored, unneeded_files(stored, kept, minute(cutoff)))
 }
 
 fn trunk() -> List<File> {
@@ -34,6 +36,34 @@ test "the files before a gap stay, in case the segment turns up" {
   expect unneeded(trunk().filter(file => file.name != "s1-4"), 55) == "s1-0 b1-1 s1-1 s1-2"
   expect unneeded(trunk().filter(file => file.name != "s1-3"), 55) == "s1-0"
   expect unneeded([backup(1, 1), segment(1, 1), segment(3, 7, place(2, 6))], 75) == ""
+}
+
+// The segment that branch 3 began after is missing.
+fn after_lost_fork(second: [File]) -> List<File> { trunk() + second + [segment(3, 7, place(2, 6))] }
+
+test "if a branch point is missing, the files under its number may all be another promotion's" {
+  fork = place(1, 1)
+  expect unneeded(after_lost_fork([File { ..segment(2, 2, fork), flaw: :wrong_size(0) }]), 75) == ""
+  expect unneeded(after_lost_fork([backup(2, 2, fork), segment(2, 2, fork)]), 75) == "s1-0"
+
+  // A promotion from before 1/5 would have written a 2/5 that contradicts this one.
+  late = [backup(2, 5, place(1, 4)), segment(2, 5, place(1, 4))]
+  expect unneeded(after_lost_fork(late), 75) == "s1-0 b1-1 s1-1 s1-2"
+  expect unneeded(after_lost_fork(late + [segment(2, 6, place(1, 4))]), 75)
+    == "s1-0 b1-1 s1-1 s1-2 b1-3 s1-3 s1-4 s1-5"
+}
+
+test "what's behind another promotion's whole segment stays, in case that's replaced" {
+  rival = [backup(2, 6, place(1, 1)), with_times(segment(2, 6, place(1, 1)), 60, 69)]
+  expect unneeded(trunk() + rival + [segment(2, 7, place(1, 5))], 75) == "s1-0 b1-1 s1-1 s1-2"
+  expect unneeded(after_lost_fork(rival), 75) == ""
+}
+
+test "a damaged file of the period keeps what's behind it, though its place has been taken" {
+  damaged = File { ..segment(2, 7, place(1, 4)), flaw: :wrong_size(0) }
+  rival = [backup(2, 7, place(1, 6)), segment(2, 7, place(1, 6))]
+  expect unneeded(trunk() + [segment(2, 5, place(1, 4)), damaged] + rival, 75)
+    == "s1-0 b1-1 s1-1 s1-2 s1-5"
 }
 
 test "a file that's still landing keeps what it will need" {

@@ -226,6 +226,7 @@ pub fn Survey.of(found: [Finding], promise: Promise, now: Moment) -> Survey {
   current = branch_tips.last_where(tip => not promise.drills.has(tip.branch))
   cutoff = min(now, end_of_history(stored, oldest, current, promise.drills, now)) - promise.keep
   needed = retention.needed_files(stored, oldest, cutoff, promise.drills)
+  kept = retention.kept_files(stored, oldest, needed, cutoff, promise.drills)
 
   // A drill's breaks are named too, though no files are kept in case they're mended.
   (missing, misfits) = if promise.drills.is_empty() {
@@ -238,11 +239,7 @@ pub fn Survey.of(found: [Finding], promise: Promise, now: Moment) -> Survey {
     at: now,
     promise,
     verdict: judge(stored, strays, current, promise, now),
-    unneeded: if hides_files(strays) {
-      []
-    } else {
-      retention.unneeded_files(stored, needed, cutoff)
-    },
+    unneeded: if hides_files(strays) { [] } else { retention.unneeded_files(stored, kept, cutoff) },
     stored,
     strays: strays.sorted_by(stray => stray.name[..]),
     spans,

@@ -68,6 +68,13 @@ test "a break is named even if no file is on its far side, unless it's before th
   expect survey_at(70, cleaned + [segment(2, 4, place(1, 3))]).missing_text() == ""
 }
 
+test "a break isn't named behind files that are only kept in case" {
+  second = [backup(2, 5, place(1, 4)), segment(2, 5, place(1, 4))]
+  third = [backup(3, 7, place(2, 6)), segment(3, 7, place(2, 6))]
+  found = survey_at(80, trunk("s1-4") + second + third, keep: 10m)
+  expect found.missing_text() == "segment 2/6" and found.unneeded_text() == "s1-0 b1-1 s1-1 s1-2"
+}
+
 test "a damaged tip is missing, but one that's landing isn't" {
   with_tip = trunk() + [File { ..segment(1, 6), flaw: :wrong_size(0) }]
   expect survey_at(70, with_tip).missing_text() == "segment 1/6"
