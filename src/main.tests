@@ -328,6 +328,46 @@ test "a plan needs --null only if one of its own paths has a newline" with scena
   })
 }
 
+// Branch 1 has segments 1 to 5, and a backup at their start.
+fn with_one_branch(scene: fn()) {
+  scenarios.run(main, autostart: false, () => {
+    for n in 1..=5 {
+      write_segment("log/1-{n}", "segment=1/{n}", start_of(n), start_of(n + 1))
+    }
+
+    write_backup("base/first", "segment=1/1", start_of(1))
+    scene()
+  })
+}
+
+test "a plan warns of an empty file that may be the real tip" with scenarios {
+  with_one_branch(() => {
+    write_file("archive/log/1-6", "")
+    expect run_plan("--to tip") == CommandResult {
+      stdout: listing("base/first log/1-1 log/1-2 log/1-3 log/1-4 log/1-5"),
+      stderr: "plan: branch 1, to 2026-03-01T11:00:00Z\nwarning: passed over log/1-6\n",
+    }
+  })
+}
+
+test "a plan warns of a file that may be a failover's" with scenarios {
+  with_one_branch(() => {
+    write_file("archive/log/2-4", "HFB1 segment database=shop segment=2/4 par")
+    expect run_plan("--to 2026-03-01T10:45:00Z") == CommandResult {
+      stdout: listing("base/first log/1-1 log/1-2 log/1-3 log/1-4"),
+      stderr: "plan: branch 1, to 2026-03-01T10:45:00Z\nwarning: passed over log/2-4\n",
+    }
+  })
+}
+
+test "the warning is given if there's no plan, too" with scenarios {
+  with_one_branch(() => {
+    write_file("archive/log/1-3", "")
+    expect no_plan("--to tip --branch 1")
+      .ends_with("\nmissing: segment 1/3\nwarning: passed over log/1-3\n")
+  })
+}
+
 // The database runs on branch 1. Branch 2 is a drill that began after segment 1/2.
 fn with_drill(scene: fn()) {
   scenarios.run(main, autostart: false, () => {

@@ -31,6 +31,15 @@ expect_report 1 'unsettled: s4'
 exec 3>&-
 expect_report 0 'promise: kept'
 
+# A plan says that it passed over a failover whose only segment is still open.
+exec 3> top/f4
+sed 's|segment=1/4|segment=2/4 parent=1/3|' s4 >&3
+howfar plan top --to tip > out 2> said
+test "$(tail -n 1 out)" = top/s5
+grep -qxF 'warning: passed over f4' said
+exec 3>&-
+rm top/f4
+
 # Of two copies, a plan takes the first by its real bytes, even if those aren't UTF-8.
 raw="top/$(printf '\200')"
 mv top/s4 top/é
