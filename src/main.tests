@@ -368,6 +368,75 @@ test "the warning is given if there's no plan, too" with scenarios {
   })
 }
 
+table Content | text: Str {
+  empty       | ""
+  junk        | "hello"
+  bad_header  | "HFB1 segment database=shop color=red\n"
+  foreign     | "HFB1 segment database=blog\n"
+  cut_short   | "HFB1 backup database=shop segment=1/2 at=2026-03-01T10:20:00Z size=4\n"
+  failover    | "HFB1 backup database=shop segment=2/3 parent=1/2 at=2026-03-01T10:30:00Z size=0\n"
+}
+
+table Name | text: Str {
+  plain    | "x"
+  nested   | "log/a b"
+  forging  | "y\nplan: branch 9"
+  colored  | "\u{1b}[31mz"
+  hidden   | ".part"
+}
+
+data Extra { name: Name, content: Content, is_busy: Bool }
+
+// Runs a command while the busy files keep changing, so that they never settle.
+fn run_beside(extras: [Extra], command: Str) -> HostProcess {
+  for extra in extras { write_file("archive/{extra.name.text}", extra.content.text) }
+  process = start_command("{command} archive --database shop --keep 3650d")
+  while process.wait_for_exit(1s) is none {
+    for extra in extras.filter(each => each.is_busy) {
+      write_file("archive/{extra.name.text}", extra.content.text)
+    }
+  }
+
+  process
+}
+
+// The warning that a line of a report calls for.
+fn warning_for(line: Str) -> Text? {
+  if line.strip_prefix("unsettled: ") is some(name) { return "warning: passed over {name}" }
+  (rest, _) = (try line.strip_prefix("ignored: ")).cut_text(": it")
+  if line.ends_with("belongs to the database blog") { none } else { "warning: passed over {rest}" }
+}
+
+table Asked     | text: Str                              | is_exact: Bool {
+  tip           | "--to tip"                             | false
+  tip_of_branch | "--to tip --branch 1"                  | false
+  time          | "--to 2026-03-01T10:35:00Z"            | false
+  too_early     | "--to 2026-03-01T09:00:00Z"            | false
+  only_drills   | "--to tip --drill 1 --drill 2"         | false
+  no_branch     | "--to tip --branch 7"                  | false
+  both          | "--to 2026-03-01T10:35:00Z --branch 1" | true
+  both_early    | "--to 2026-03-01T09:00:00Z --branch 1" | true
+}
+
+test "a plan warns of just what a report calls unsettled or ignored, unless it's exact or refuses" (
+  drawn: List<Extra>,
+  asked: Asked,
+  has_link: Bool,
+) with scenarios {
+  with_one_branch(() => {
+    if has_link {
+      as_other_program(() => file_details.make_symlink("log", "archive/link"))
+    }
+
+    extras = Map.of(drawn, extra => (extra.name, extra)).values()
+    expected = run_beside(extras, "report").stdout().lines().filter_map(warning_for)
+    planned = run_beside(extras, "plan {asked.text}")
+    warnings = planned.stderr().lines().filter(line => line.starts_with("warning: "))
+    is_silent = asked.is_exact or planned.exit_code() == 2
+    expect warnings.join("\n") == if is_silent { "" } else { expected.join("\n") }
+  })
+}
+
 // The database runs on branch 1. Branch 2 is a drill that began after segment 1/2.
 fn with_drill(scene: fn()) {
   scenarios.run(main, autostart: false, () => {
