@@ -60,5 +60,6 @@
 - A plan starts from the newest backup that works, and then has the fewest files. Other ties go to the first path in byte order, starting with the backup's.
 - A plan for `tip` ends with the tip that `report` shows, even if an earlier file ends at the same time. If that tip can't be restored but its time can, `earlier` is that same time.
 - `plan` warns if `unneeded` would list any of its files. So it doesn't while something is unreadable.
+- The `passed over` warnings come after `plan`'s other lines on standard error, and before its paths. They're given whenever it exits with 0 or 1, unless it has both a branch and a time. Another database's file gets one until it has settled.
 - With no plan, the `missing` lines run from the history's newest sound backup that's no later than the moment, to the end of the gap that the moment is in, however old they are. If that backup was taken in the gap, they start at its own segment. None is numbered after the tip, and there are none without such a backup. If the tip is a backup, its own segment can be named.
 - `plan` prints nothing and exits with 2 for a bad moment, a `--branch` with no settled file, or a newline in one of its paths without `--null`. So it does if anything is unreadable, unless it's given both a branch and a time. Otherwise an archive with no settled file gives 1.

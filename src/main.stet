@@ -65,6 +65,9 @@ Request is cli.Cli {
   to as "--to MOMENT", branch as "--branch N", null as "-0 --null"
 }
 
+// Whether it names both a branch and a time, so that no newer file could change what it means.
+fn Request.is_exact(self) -> Bool { @branch is not none and @to is not :tip }
+
 Options is cli.Cli {
   database as "--database NAME"
   keep as "--keep DURATION"
@@ -174,7 +177,7 @@ fn plan(found: Survey, top: Str, request: Request) -> u8 {
       }
   }
 
-  if survey.hides_files(found.strays) and (request.branch is none or request.to is :tip) {
+  if survey.hides_files(found.strays) and not request.is_exact() {
     return io.report(
       2,
       "howfar: part of the archive can't be read, and may hide a newer branch or tip, so give both --branch and a time",
@@ -182,11 +185,14 @@ fn plan(found: Survey, top: Str, request: Request) -> u8 {
   }
 
   branch = request.branch else found.current?.branch else {
-    if found.verdict is :only_drills {
-      return io.report(1, "howfar: every branch is a drill, so choose one with --branch")
+    reason = if found.verdict is :only_drills {
+      "howfar: every branch is a drill, so choose one with --branch"
+    } else {
+      "howfar: nothing can be restored, since no backup or segment has settled"
     }
 
-    return io.report(1, "howfar: nothing can be restored, since no backup or segment has settled")
+    explain(found, request, [reason])
+    return 1
   }
 
   tip = tips.tip_of(found.tips, branch)
@@ -213,8 +219,14 @@ fn plan_in(found: Survey, line: History, top: Str, request: Request) -> u8 {
     return print_plan(found, line, chain, top, request)
   }
 
-  io.print_error(report.no_plan_lines(found, line, request.to).join("\n"))
+  explain(found, request, report.no_plan_lines(found, line, request.to))
   1
+}
+
+// Prints what's said of a plan, or of why there's none, and then the files that were passed over.
+fn explain(found: Survey, request: Request, lines: [Text]) {
+  warnings = if request.is_exact() { [] } else { report.passed_over_lines(found) }
+  io.print_error((lines + warnings).join("\n"))
 }
 
 fn plan_paths(line: History, chain: [Size], top: Str) -> List<Text> {
@@ -246,7 +258,7 @@ fn print_plan(found: Survey, line: History, chain: [Size], top: Str, request: Re
   if would_split(paths, request.null) { return refuse_newline() }
 
   // This comes first, since a reader that applies each file as it comes may hold up the paths.
-  io.print_error(report.plan_lines(found, line, request.to, chain).join("\n"))
+  explain(found, request, report.plan_lines(found, line, request.to, chain))
   print_paths(paths, request.null)
   0
 }

@@ -190,7 +190,7 @@ fn no_plan(request: Str, keep: Str = "3650d") -> Text {
 fn expect_refusal(request: Str, reason: Str) {
   refused = run_plan(request)
   expect refused.exit_code == 2 and refused.stdout == "" and refused.stderr.contains(reason)
-  expect not refused.stderr.contains("plan: branch")
+  expect not refused.stderr.contains("plan: branch") and not refused.stderr.contains("warning")
 }
 
 test "a plan follows the current branch back across its failover" with scenarios {
@@ -322,6 +322,7 @@ test "an archive with no settled file has no plan" with scenarios {
 test "a plan needs --null only if one of its own paths has a newline" with scenarios {
   with_failover(() => {
     write_segment("a\nb", "segment=1/2", "10:10", "10:20")
+    write_file("archive/empty", "")
     expect run_plan("--to 2026-03-01T10:10:00Z").stdout == listing("base/first log/1-1")
     expect_refusal("--to 2026-03-01T10:11:00Z", "--null")
     expect run_plan("--to 2026-03-01T10:11:00Z -0").stdout.ends_with("1-1\0archive/a\nb\0")

@@ -124,6 +124,21 @@ pub fn plan_lines(found: Survey, line: History, goal: Goal, chain: [Size]) -> Li
   lines
 }
 
+// Any file that doesn't count yet, or has no header to go by, may be a newer tip or branch.
+pub fn passed_over_lines(found: Survey) -> List<Text> {
+  names = found.strays.filter(is_ignored_but_may_be_ours).map(stray => stray.name)
+    + unsettled_names(found)
+  names.map(name => "warning: passed over {printf.replace_control_chars(name)}")
+}
+
+fn is_ignored_but_may_be_ours(stray: Stray) -> Bool {
+  match stray.reason {
+    :not_file => true
+    :bad_header(problem) => problem is not :other_database(_)
+    :unsettled | :unreadable(_) => false
+  }
+}
+
 pub fn no_plan_lines(found: Survey, line: History, goal: Goal) -> List<Text> {
   moment = goal.moment(line)
   tip = if goal is :tip { "its tip at " } else { "" }
