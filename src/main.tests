@@ -911,6 +911,26 @@ test "a full disk costs the map, and not the warnings" with scenarios {
   })
 }
 
+// Starts a watcher whose map is in a folder of its own.
+fn start_watching_into_folder() -> HostProcess {
+  as_other_program(() => io.make_folders("out"))
+  process = start_command("watch top --map out/map {options}")
+  expect becomes_true(5s, () => process.stdout().contains("promise: "))
+  process
+}
+
+test "a loss gets onto the map once its folder can be written again" with scenarios {
+  with_archive(() => {
+    process = start_watching_into_folder()
+    as_other_program(() => file_details.chmod("out", 0o555))
+    remove_file("top/s2-4")
+    scenarios.wait(6s)
+    expect process.stdout().contains("lost: ") and process.stderr().contains("can't save the map")
+    as_other_program(() => file_details.chmod("out", 0o755))
+    expect becomes_true(10s, () => read_file("out/map") is some(map) and map.contains("BROKEN"))
+  })
+}
+
 type Slot = Int where 0 <= it <= 5
 
 type Action =
