@@ -931,6 +931,51 @@ test "a loss gets onto the map once its folder can be written again" with scenar
   })
 }
 
+type Obstacle = read_only | full_disk | folder_away | link_in_place | folder_in_place
+
+fn obstruct(obstacle: Obstacle) {
+  match obstacle {
+    :read_only => as_other_program(() => file_details.chmod("out", 0o555))
+    :full_disk => main_host().edit_disk(disk => disk.free_bytes = 0)
+    :folder_away => as_other_program(() => io.rename("out", "away"))
+    :link_in_place => as_other_program(() => {
+      io.remove("out/map")
+      file_details.make_symlink("elsewhere", "out/map")
+    })
+    :folder_in_place => as_other_program(() => {
+      io.remove("out/map")
+      io.make_folders("out/map")
+    })
+  }
+}
+
+fn clear(obstacle: Obstacle) {
+  match obstacle {
+    :read_only => as_other_program(() => file_details.chmod("out", 0o755))
+    :full_disk => main_host().edit_disk(disk => disk.free_bytes = 1_000_000)
+    :folder_away => as_other_program(() => io.rename("away", "out"))
+    :link_in_place | :folder_in_place => as_other_program(() => io.remove("out/map"))
+  }
+}
+
+test "whatever kept the map from being saved, and however long, it's right ten seconds later"
+    with scenarios {
+  with_archive(() => {
+    process = start_watching_into_folder()
+    obstacle = each(Obstacle.all)
+    obstruct(obstacle)
+    remove_file("top/s2-4")
+    scenarios.wait(each(1s, 6s, 100s))
+    clear(obstacle)
+    scenarios.wait(10s)
+    map = read_file("out/map") else panic("there's no map")
+    expect short(map.cut('\n').1 else panic("the map is empty")) == report_without_time()
+
+    // The log isn't filled by the attempts in between.
+    expect process.stderr().count("can't save the map") == 1 and process.stderr().lines().size <= 2
+  })
+}
+
 type Slot = Int where 0 <= it <= 5
 
 type Action =

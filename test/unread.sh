@@ -49,3 +49,14 @@ exec 4<> pipe
 fill_pipe
 start_unread_watcher
 expect_no_stale_map
+
+# The map is out of reach when it's first due to be removed, and comes back while the print waits.
+make_archive
+mkfifo pipe
+exec 4<> pipe
+fill_pipe
+start_unread_watcher
+mv map away
+sleep 7
+mv away map
+expect_no_stale_map
