@@ -54,6 +54,7 @@
 - Changes that Linux doesn't report, as on NFS, are noticed at the next `--rescan`. So is a change to a file that's made through another hard link, even one in the archive.
 - If the archive goes away, the watcher reports it all as lost and keeps trying. If it runs out of inotify watches, it scans every 5 s. Either of those at the start is an error.
 - If the map's name comes to lead into the archive, or to be a link, the watcher logs that, leaves it alone, and goes on printing.
+- A map that can't be saved is tried again every 5 s, or once a look that's under way has ended. Only the failures that follow a change are logged. If the very first save fails, the watcher exits with 2.
 - The map file is removed when the watcher stops, when it can't be saved, and while a print has waited more than 5 s for its reader. After SIGKILL, SIGQUIT or a crash, only its `as of` line shows that it's stale.
 - A branch's history is its own files, then its parent's up to the branch point, and so on back. It stops at an ancestor that has no settled file, or that began after the point where its child left it, since nothing shows where that came from.
 - If two promotions took one branch number, `plan` uses only the files that agree with the branch point that `report` shows, so it can refuse a moment that the map lists under that number. If the tip, or the segment that a later branch began after, is sound and names another branch point, that one is followed.

@@ -899,12 +899,15 @@ test "with no watches left, the watcher falls back on scanning" with scenarios {
   })
 }
 
+// It's so full that removing the old map doesn't make room for a new one.
+fn fill_disk() { main_host().edit_disk(disk => disk.free_bytes = -10_000) }
+
 test "a full disk costs the map, and not the warnings" with scenarios {
   with_archive(() => {
     process = start_watching()
     printed = news_after(process, () => {
       remove_file("top/s2-4")
-      main_host().edit_disk(disk => disk.free_bytes = 0)
+      fill_disk()
     })
 
     expect printed.contains("missing: segment 2/4") and read_file("map") is none
@@ -936,7 +939,7 @@ type Obstacle = read_only | full_disk | folder_away | link_in_place | folder_in_
 fn obstruct(obstacle: Obstacle) {
   match obstacle {
     :read_only => as_other_program(() => file_details.chmod("out", 0o555))
-    :full_disk => main_host().edit_disk(disk => disk.free_bytes = 0)
+    :full_disk => fill_disk()
     :folder_away => as_other_program(() => io.rename("out", "away"))
     :link_in_place => as_other_program(() => {
       io.remove("out/map")

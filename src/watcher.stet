@@ -21,7 +21,7 @@ const clock_interval = 1s
 // How long a print may wait for its reader before the map is taken away.
 const max_print_wait = 5s
 
-// How often to try again while the archive can't be watched.
+// How often to try again while the archive can't be watched, or the map can't be written.
 const retry_interval = 5s
 
 type Watcher {
@@ -35,6 +35,8 @@ type Watcher {
   told: Survey,
   // If news is being held back, this is when it has to be told.
   tell_at: MonotonicTime? = none,
+  // If the map couldn't be saved, this is when to try again.
+  save_at: MonotonicTime? = none,
 }
 
 // How much has to be looked at. Each case includes those before it.
@@ -43,7 +45,7 @@ type Scope = touched_files | whole_tree | new_watch
 // Watches until the task is canceled. Fails if it can't start, or can't print.
 pub fn run(options: Options) {
   claim before save_map(given, _) { given == options }
-  claim before remove_map(given) { given == options }
+  claim before remove_map(given, _) { given == options }
   claim never uses io.write_stdout except [Watcher.print]
 
   watch_forever(options) catch e {
@@ -74,7 +76,11 @@ fn watch_forever(options: Options) {
 
     // A look that was cut short says nothing about the archive.
     if tasks.is_canceled() { return }
-    if has_changed { watcher.update_map() }
+    if has_changed {
+      watcher.latest = Survey.of(watcher.found.findings(), options.promise, Clock.now())
+    }
+
+    if has_changed or watcher.is_save_due() { watcher.update_map(is_retry: not has_changed) }
     if has_changed or watcher.is_news_overdue() { watcher.tell() }
   }
 }
@@ -155,15 +161,19 @@ fn Watcher.watch_afresh(edit self) {
   }
 }
 
-fn Watcher.update_map(edit self) {
-  @latest = Survey.of(@found.findings(), @options.promise, Clock.now())
+// A retry logs nothing, since the first failure did.
+fn Watcher.update_map(edit self, is_retry: Bool) {
+  @save_at = none
   save_map(@options, @latest) catch e {
-    if not tasks.is_canceled() { Log.line("howfar: can't save the map: {e}") }
+    if not is_retry and not tasks.is_canceled() { Log.line("howfar: can't save the map: {e}") }
 
     // A full disk mustn't stop the warnings, or leave a map that promises too much.
-    remove_map(@options)
+    remove_map(@options, is_retry)
+    @save_at = Clock.monotonic() + retry_interval
   }
 }
+
+fn Watcher.is_save_due(self) -> Bool { @save_at is some(time) and Clock.monotonic() >= time }
 
 fn Watcher.is_news_overdue(self) -> Bool { @tell_at is some(time) and Clock.monotonic() >= time }
 
@@ -215,7 +225,9 @@ fn failure_to_print(text: Str) -> io.Error? {
 fn remove_map_later(options: Options) -> Bool {
   if tasks.sleep(max_print_wait) is not :woke { return false }
   remove_map(options)
-  _ = tasks.sleep(forever)
+
+  // The map may have been out of reach just then.
+  while tasks.sleep(retry_interval) is :woke { remove_map(options, is_retry: true) }
   true
 }
 
@@ -266,7 +278,7 @@ fn save_map(options: Options, found: Survey) {
 }
 
 // A map that nobody keeps up to date would go on calling moments recoverable.
-fn remove_map(options: Options) {
+fn remove_map(options: Options, is_retry: Bool = false) {
   claim before io.remove(path, _) {
     options.map == path and check_map(path, options.source.top) returned _
   }
@@ -277,7 +289,7 @@ fn remove_map(options: Options) {
       check_map(path, options.source.top)
       io.remove(path, durable: false)
     } catch e {
-      Log.line("howfar: can't remove the map: {e}")
+      if not is_retry { Log.line("howfar: can't remove the map: {e}") }
     }
   })
 }
