@@ -9,6 +9,7 @@ import server/scenarios {
   start_command, write_file,
 }
 import ./archive { File }
+import ./header { Header }
 import ./samples { backup, contents, place, segment, segments, short, with_times }
 
 const options = "--database shop --keep 20m"
@@ -728,6 +729,27 @@ test "a busy folder doesn't put off bad news" with scenarios {
     keep_busy(15)
     expect short(process.stdout())
       .contains("lost: branch 2, 00:40 to 01:00\nmissing: segment 2/4\n")
+  })
+}
+
+// Lands segments of a second each after 2/5, whole and in order, with a pause after each.
+fn land_quickly(numbers: [Size], pause: Duration) {
+  for number in numbers {
+    from = samples.minute(60) + 1s * (number - 6)
+    file = segment(2, number, place(1, 3))
+    land(File { ..file, header: Header { ..file.header, from, to: from + 1s } })
+    scenarios.wait(pause)
+  }
+}
+
+test "healthy segments aren't called missing while one lands each second" with scenarios {
+  with_archive(() => {
+    process = start_watching()
+    land_quickly(archive.indexes(6, 20), 1s)
+    reporter = start_command("report top {options}")
+    land_quickly(archive.indexes(20, 25), 1s)
+    expect reporter.exit_code() == 0 and reporter.stdout().contains("\nunsettled: ")
+    expect lines_about("missing", process.stdout() + reporter.stdout()) == ""
   })
 }
 
