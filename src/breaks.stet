@@ -18,6 +18,7 @@ pub fn find_breaks(stored: Archive, needed: [Bool], cutoff: Moment) -> (List<Run
 
   claim gaps.are_absent(stored.files, result.0)
   claim are_all_named(stored.files, cutoff, result.0, result.1)
+  claim are_overdue(stored.files, result.0)
 
   var missing = List<Run>(), misfits = List<Misfit>()
   for index in 0..stored.files.size {
@@ -88,6 +89,27 @@ fn unfit_segment(stored: Archive, index: Size) -> Text? {
   if not file.is_backup() or not file.is_sound() { return none }
   segment = try stored.files_at(file.place()).last_where(other => other.is_sound_segment())
   if chains.is_backup_within(file, segment) { none } else { segment.name }
+}
+
+// No segment of `runs` is just waiting its turn to settle.
+pub spec fn are_overdue(files: [File], runs: [Run]) -> Bool {
+  every place: Place {
+    if is_landing_in_turn(files, place) { not is_in_runs(runs, place) }
+  }
+}
+
+// Whether a segment at `place` has yet to settle, and so has every file that would come after it.
+spec fn is_landing_in_turn(files: [File], place: Place) -> Bool {
+  (any file in files { file.is_segment() and file.place() == place }) and every file in files {
+    if file.is_settled() { not has_got_to(file, place) }
+  }
+}
+
+// Whether `file` is the segment at `place`, or shows that its branch has got past that.
+spec fn has_got_to(file: File, place: Place) -> Bool {
+  (file.place().branch == place.branch
+      and (file.place() > place or (file.place() == place and file.is_segment())))
+    or (file.header.parent is some(fork) and fork.branch == place.branch and fork >= place)
 }
 
 // Each break that the period depends on is named, as missing or as a misfit.

@@ -226,6 +226,23 @@ test "each segment that's called missing is real and absent, and with them the t
   expect history.survey(keep).verdict is not :tip_unreachable
 }
 
+test "while the newest files settle, just the gaps that were already there are named" (
+  steps: List<Step>,
+  later: List<Step>,
+  keep: Keep,
+) {
+  earlier = [Step.write_with_backup(:stored, :stored)] + steps.first_items(7)
+  before = history_of(earlier)
+  whole = history_of(earlier + later)
+  landed = whole.segments[before.segments.size..].map(s => s.file)
+    + whole.backups[before.backups.size..].map(b => b.file)
+  promise = Promise { keep: 1m * keep, max_lag: 24h }
+  files = before.files() + landed.map(file => File { ..file, flaw: :unsettled })
+  named = names_in(Survey.of(as_findings(files), promise, minute(before.now())).missing)
+  expect named.all(name => not landed.any(file => file.name == name))
+  expect names_in(before.survey(keep).missing).all(name => named.has(name))
+}
+
 test "in an undamaged archive, each old file that isn't listed is needed" (
   steps: List<Step>,
   keep: Keep,

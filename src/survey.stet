@@ -92,7 +92,7 @@ pub type Survey {
     @stored.files[i].header.to < @cutoff
       and is_held_outside_drills(@stored.files, @promise.drills, @cutoff + @promise.keep)
   }
-  claim gaps.are_absent(@stored.files, @missing)
+  claim gaps.are_absent(@stored.files, @missing) and breaks.are_overdue(@stored.files, @missing)
   claim breaks.are_all_named(@stored.files, @cutoff, @missing, @misfits)
   claim is_right_verdict(@stored.files, @strays, @current, @promise, @at, @verdict)
   // If the promise is called kept, the period has begun by the tip, and has no hole up to there.
