@@ -39,6 +39,7 @@
 - If the segment that a branch began after is missing, damaged or a misfit, nothing shows which promotion wrote it. So whatever it could be replayed on stays, on lower branches too. The gap is still named only back to the nearest file with that branch number.
 - Gaps that the period doesn't depend on aren't named, and nor is anything before the archive's first file, by branch and then by number.
 - An `unneeded` line is about the file that had the name then. If that goes and the name comes back later, there's no `keep` line, so remove files by the `unneeded` command and not by the news.
+- An unsettled segment is only called missing if a later file of its history has settled, or it's replacing a damaged one. A segment with no file at all is named at once, even if what follows it is unsettled.
 - A gap that has been told is told again if its bounds change.
 - Files with no valid header, other databases' files, links and pipes are ignored, and never listed as unneeded. Links aren't followed.
 - Names that start with a dot, and lost+found, are passed over without a word.

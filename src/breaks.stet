@@ -2,7 +2,7 @@
 import ./archive { Archive, File, has_sound_segment_at }
 import ./chains
 import ./gaps { Run, is_in_runs }
-import ./header { Place }
+import ./header { Number, Place }
 import ./restoring { can_follow, has_chain, is_reached_from }
 import ./retention
 
@@ -44,7 +44,53 @@ pub fn find_breaks(stored: Archive, needed: [Bool], cutoff: Moment) -> (List<Run
     chain_is_needed(stored.files, needed, cutoff, first, last)
   }
 
-  (gaps.join(missing), misfits)
+  (overdue_parts(stored, gaps.join(missing)), misfits)
+}
+
+// Leaves out the segments that are there, and just haven't had their turn to settle.
+fn overdue_parts(stored: Archive, runs: [Run]) -> List<Run> {
+  claim every place: Place {
+    is_in_runs(result, place)
+      == (is_in_runs(runs, place) and not is_landing_in_turn(stored.files, place))
+  }
+
+  if runs.is_empty() { return [] }
+  reached = settled_reach(stored)
+  runs.flat_map(run => gaps.parts_without(stored, run, file => {
+    file.is_segment() and (reached.get(file.place().branch) else -1) < file.place().number
+  }))
+}
+
+// For each branch, returns the number of the last segment that a settled file shows it to have.
+fn settled_reach(stored: Archive) -> Map<Number, Int> {
+  claim every place: Place {
+    (result.get(place.branch) is some(last) and last >= place.number)
+      == any file in stored.files { file.is_settled() and has_got_to(file, place) }
+  }
+
+  var reached = Map<Number, Int>()
+  for at, file in stored.files {
+    invariant every place: Place {
+      (reached.get(place.branch) is some(last) and last >= place.number) == any i in 0..at {
+        stored.files[i].is_settled() and has_got_to(stored.files[i], place)
+      }
+    }
+
+    if not file.is_settled() { continue }
+    raise(
+      edit reached,
+      file.place().branch,
+      file.place().number - if file.is_backup() { 1 } else { 0 },
+    )
+    if file.header.parent is some(fork) { raise(edit reached, fork.branch, fork.number) }
+  }
+
+  reached
+}
+
+fn raise(edit reached: Map<Number, Int>, branch: Number, number: Int) {
+  edit last = reached.get_or_insert(branch, number)
+  last = max(last, number)
 }
 
 // Returns what's wrong with the file at `index`, or between it and the segment before.
@@ -135,13 +181,13 @@ spec fn depends_on(files: [File], cutoff: Moment, last: Int, first: Int) -> Bool
     and (first == last or has_chain(files, [], first, last))
 }
 
-// Whatever stops a chain at this file is named.
+// Whatever stops a chain at this file is named, unless it only has to settle.
 spec fn is_named(files: [File], index: Int, missing: [Run], misfits: [Misfit]) -> Bool {
   0 <= index < files.size
     and (every place: Place {
       if gaps.is_lacking_before(files, files[index], place)
           or is_damaged_at(files, files[index], place) {
-        is_in_runs(missing, place)
+        is_in_runs(missing, place) or is_landing_in_turn(files, place)
       }
     })
     and (if gaps.is_off_previous(files, files[index]) {

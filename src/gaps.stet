@@ -62,6 +62,17 @@ pub fn absent_parts(stored: Archive, run: Run) -> List<Run> {
       == (is_in_run(run, place) and not has_sound_segment_at(stored.files, place))
   }
 
+  parts_without(stored, run, file => file.is_sound_segment())
+}
+
+// Returns the parts of `run` that have no such file, in order.
+pub fn parts_without(stored: Archive, run: Run, is_such: fn(File) -> Bool) -> List<Run> {
+  claim every place: Place {
+    is_in_runs(result, place)
+      == (is_in_run(run, place)
+        and not any file in stored.files { is_such(file) and file.place() == place })
+  }
+
   (start, _) = stored.range_at(Place { branch: run.branch, number: run.first })
   (_, end) = stored.range_at(Place { branch: run.branch, number: run.last })
   var parts = List<Run>(), rest = run
@@ -71,15 +82,15 @@ pub fn absent_parts(stored: Archive, run: Run) -> List<Run> {
       is_in_runs(parts, place)
         == (is_in_run(run, place)
           and place.number < rest.first
-          and not has_sound_segment_at(stored.files, place))
+          and not any file in stored.files { is_such(file) and file.place() == place })
     }
 
     invariant every i in 0..index {
-      if stored.files[i].is_sound_segment() { not is_in_run(rest, stored.files[i].place()) }
+      if is_such(stored.files[i]) { not is_in_run(rest, stored.files[i].place()) }
     }
 
     number = stored.files[index].place().number
-    if not stored.files[index].is_sound_segment() or number < rest.first { continue }
+    if not is_such(stored.files[index]) or number < rest.first { continue }
     if number > rest.first { parts.push(Run { ..rest, last: number - 1 }) }
     if number == rest.last { return parts }
     rest.first = number + 1

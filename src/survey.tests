@@ -82,6 +82,20 @@ test "a damaged tip is missing, but one that's landing isn't" {
   expect survey_at(70, landing).missing_text() == ""
 }
 
+fn landing(files: [File]) -> List<File> { files.map(file => File { ..file, flaw: :unsettled }) }
+
+test "a segment that's landing is only missing once a later file has settled" {
+  waiting = trunk() + landing(segments(1, [6, 7]))
+  expect survey_at(70, waiting).missing_text() == ""
+  later = each(segment(1, 8), backup(1, 8), segment(2, 8, place(1, 7)))
+  expect survey_at(70, waiting + landing([later])).missing_text() == ""
+  expect survey_at(70, waiting + [later]).missing_text() == "segments 1/6 to 1/7"
+}
+
+test "a gap among the segments that are landing is named" {
+  expect survey_at(70, trunk() + landing(segments(1, [6, 8, 9]))).missing_text() == "segment 1/7"
+}
+
 test "neighbors that don't fit are named" {
   late = survey_at(60, trunk("s1-5") + [with_times(segment(1, 5), 51, 60)])
   expect late.misfits == [Misfit { earlier: "s1-4", later: "s1-5" }] and late.missing.is_empty()
