@@ -45,6 +45,35 @@ howfar --drill 999 plan top --to tip --drill 998 > out
 cmp planned out
 rm top/drill
 
+# Segments land, whole and in order, all through looks that take longer than --settle.
+cp -al top busy
+python3 - "$count" <<'END' &
+import os, sys, time
+
+count = int(sys.argv[1])
+with open(f"busy/s{count - 1}") as file: fields = dict(word.split("=") for word in file.read().split()[2:])
+fields["from"] = fields["to"]
+branch = fields["segment"].split("/")[0]
+deadline = time.time() + 600
+while not os.path.exists("stop") and time.time() < deadline:
+    fields["segment"] = f"{branch}/{count}"
+    with open("busy/.part", "w") as file:
+        file.write(" ".join(["HFB1 segment"] + [f"{name}={value}" for name, value in fields.items()]) + "\n")
+    os.rename("busy/.part", f"busy/s{count}")
+    count += 1
+    time.sleep(0.002)
+END
+writer=$!
+trap ': > stop' EXIT
+wait_for busy/s$((count + 100)) HFB1
+sleep 1
+howfar report busy > out || true
+if ! grep -qx 'promise: kept' out || grep '^missing' out; then echo 'a busy archive seemed to have a gap'; exit 1; fi
+howfar plan busy --to tip > out 2> said
+grep -qx busy/s$((count + 100)) out
+: > stop
+wait $writer
+
 start_watcher
 
 # The oldest segment of the period is the one that ends just as it starts.
