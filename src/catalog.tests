@@ -164,3 +164,43 @@ test "whatever is moved within the archive, wherever to and whenever, a scan fin
 }
 
 fn in_top(name: Str) -> Path { system.any_path("top/{name}") }
+
+// Lands segments 0 to 39 in order, each in the next of the folders.
+fn land_in_order(folders: [Str], pause: Duration) {
+  for number in 0..40 {
+    io.save("top/.part", contents(segment(1, number)), durable: false)
+    io.rename("top/.part", in_top("{folders[number % folders.size]}/{number}"), durable: false)
+    _ = tasks.sleep(pause)
+  }
+}
+
+// The segments are an unbroken run from the first, and the settled ones come first. Returns how
+// many of those there are.
+fn expect_no_seeming_gap(found: [Finding]) -> Size {
+  files = findings.files_among(found).sorted_by(file => file.place())
+  expect files.map(file => file.place().number) == List.filled_by(files.size, number => number)
+  expect files.map(file => not file.is_sound()).is_sorted()
+  files.count(file => file.is_sound())
+}
+
+test "however fast segments land, and wherever, no look finds a gap or leaves out a settled one" {
+  for name in ["a", "b", "c", "d"] { io.make_folders("top/{name}") }
+  settle = each(0ms, 3ms, 10ms)
+  var found = Catalog.new(Source { top: "top", database: "shop", settle })
+  folders = each<List<Str>>(["d"], ["a"], ["a", "b", "c", "d"], ["d", "c", "a"])
+  pause = each(300us, 1ms, 4ms)
+  delay = 1ms * each(0..16)
+  _ = tasks.all(
+    () => {
+      _ = tasks.sleep(delay)
+      landed = Fs.files.count((path, _) => not is_hidden(path))
+      _ = tasks.sleep(settle)
+      found.scan()
+      expect expect_no_seeming_gap(found.findings()) >= landed
+      _ = tasks.sleep(settle / 2)
+      _ = found.refresh()
+      _ = expect_no_seeming_gap(found.findings())
+    },
+    () => land_in_order(folders, pause),
+  )
+}
