@@ -18,6 +18,7 @@
 10. A segment that `plan` tells me to look for is in that history, and has no sound file.
 11. A drill is never the current branch, and the promise is called kept only if it holds on the highest branch that isn't one.
 12. If I clean while my database's history has a gap, and then fill it, I can restore as much of the period as if I hadn't cleaned, whatever another promotion left under its branch number.
+13. Segments that land whole and in order never look like a gap, however fast they come. A real gap is still told and named.
 
 ## Other rules
 - Only a file's header and size are checked. Damage inside the body isn't noticed, and nor is a file that was given its full length and then abandoned.
@@ -47,6 +48,7 @@
 - `unneeded` doesn't refuse for a file that's landing and has no header yet. If that's the only file of its branch in the period, the older files that it will need can be listed.
 - A look finds a file that's moved within the archive meanwhile, under either name or both. One that's moved twice during the same look can be missed.
 - If a program opens a settled file for writing and changes nothing, the watcher goes on counting it, though `report` doesn't.
+- A look counts a file as settled if it had settled by the time that the look had been through every file once. What lands after that is unsettled, or left for the next look.
 - The first look waits once, for `--settle`, if any file is unsettled.
 - The map file changes at once. Bad news or a change to the promise is printed after twice `--settle`, and only if it's still true, so replacing or moving one file gives neither an alarm nor an all-clear.
 - That wait runs from the first bad news. A file that's unsettled just as it ends is told as `lost`, and then as `gained`. What both lands and goes during the wait isn't told.

@@ -753,6 +753,23 @@ test "healthy segments aren't called missing while one lands each second" with s
   })
 }
 
+test "however fast segments land, the watcher's map and news name just a real gap" with scenarios {
+  with_archive(() => {
+    process = start_watching("--rescan 3s")
+    pause = each(70ms, 700ms, 3s)
+    count = Size(8000 / pause.ms())
+    for number in archive.indexes(6, 6 + count) {
+      land_quickly([number], pause)
+      expect saved_map().contains("promise: kept") and not saved_map().contains("missing: ")
+    }
+
+    next = 6 + count
+    land_quickly(archive.indexes(next + 1, next + 1 + count), pause)
+    expect lines_about("missing", process.stdout()) == "missing: segment 2/{next}"
+    expect lines_about("missing", saved_map()) == "missing: segment 2/{next}"
+  })
+}
+
 test "a folder that's moved out takes its segments with it" with scenarios {
   with_archive(() => {
     write_file("top/late/s", contents(segment(2, 6, place(1, 3))))
