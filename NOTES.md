@@ -1,9 +1,8 @@
 # Notes
 
 ## Open questions about the spec
-- **May cleaning give up a drill's moments that are in the period?** Cleaning "as if the drill hadn't happened" would remove the old backup and segments that they're restored from, which breaks rule 3. So just those files stay, the drill's own among them, until the drill has left the period. To free them sooner, remove the drill's files by hand.
-- **What if a real branch began on a drill?** The drill's files up to that branch point are then my database's history too, so they stay for as long as any other branch's would. That takes some file to show it. They aren't kept on the chance that a branch with no files began there.
-- **May I mend a false alarm that's older than `--drill`?** Say that a damaged copy of a segment names a branch point in the period, but is dated before it, and the sound copy names another. Cleaning lists the sound one, which is then called `missing`, though no moment is lost. Keeping it would change an answer without `--drill`, so I left it.
+- **Should the watcher start if it can't save its first map?** It still exits with 2, since a mistyped `--map` is best told at once. Only a save that fails later is tried again.
+- **May cleaning keep more while a branch point is missing, even if no number was taken twice?** The files can't show that, since the real promotion may have left none, so rule 12 has it keep whatever that segment could be replayed on. That ends once the segment is back, or the period no longer depends on it.
 
 ## Rules that must always hold
 1. A moment is called recoverable only if a complete backup and an unbroken chain of segments lead to it.
@@ -32,12 +31,13 @@
 - Copies of a segment with the same header all count. If their headers differ, none does.
 - Cleaning counts the period back from the newest recoverable moment that isn't in the future, or from the current tip if that's older. So a stalled archive or a wrong clock doesn't empty it, and nothing is unneeded while nothing is recoverable. A drill's moments count for none of this.
 - A drill's sound files are listed once they end before the period, and a drill keeps no other file, unless a moment of the period can be restored from it. The rules below that keep files just in case don't apply to a drill. So cleaning can widen a gap in a drill that can't be restored, or open one behind a file of it that's landing or damaged, and that's told as `missing`.
+- If a real branch began on a drill, the drill's files up to that branch point stay for as long as any other branch's would. That takes some file to show it.
 - Each line of history keeps its newest backup from before the period, and that backup's copies.
 - A backup stays while its own segment is in the period but is still landing or damaged. So does a shorter copy of that segment.
 - A file whose number comes straight after a file of the period stays, however early it's dated.
 - The files on the far side of a gap stay, in case the missing segment turns up. If a whole branch is missing, all the files of lower branches stay, except for drills'.
 - A file with the same branch number but another `parent` is another promotion's, and a gap is named and kept as if it weren't there. If it's a sound segment in the place of one of mine, that place isn't called missing.
-- If the segment that a branch began after is missing, damaged or a misfit, nothing shows which promotion wrote it. So whatever it could be replayed on stays, on lower branches too. The gap is still named only back to the nearest file with that branch number.
+- If the segment that a branch began after is missing, damaged or a misfit, nothing shows which promotion wrote it. So, unless it's on the first branch, whatever it could be replayed on stays, on lower branches too. The gap is still named only back to the nearest file with that branch number.
 - Gaps that the period doesn't depend on aren't named, and nor is anything before the archive's first file, by branch and then by number.
 - An `unneeded` line is about the file that had the name then. If that goes and the name comes back later, there's no `keep` line, so remove files by the `unneeded` command and not by the news.
 - An unsettled segment is only called missing if a later file of its history has settled, or it's replacing a damaged one. A segment with no file at all is named at once, even if what follows it is unsettled.

@@ -603,7 +603,7 @@ test "whatever the headers say, cleaning doesn't break a kept promise or raise a
   expect_no_alarm(before, after)
 }
 
-// A long run of the test above finds this false alarm. NOTES.md says why it hasn't been mended.
+// A long run of the test above finds this false alarm. README.md gives it as a limit.
 test "a misdated, damaged copy gets a cleaned segment called missing, though nothing is lost" {
   sound = with_times(segment(2, 2), 0, 0)
   damaged = File { ..with_times(segment(2, 2, place(1, 1)), 0, 0), name: "x", flaw: :wrong_size(0) }
