@@ -225,6 +225,8 @@ fn plan_in(found: Survey, line: History, top: Str, request: Request) -> u8 {
 
 // Prints what's said of a plan, or of why there's none, and then the files that were passed over.
 fn explain(found: Survey, request: Request, lines: [Text]) {
+  claim io.printed() == []
+
   warnings = if request.is_exact() { [] } else { report.passed_over_lines(found) }
   io.print_error((lines + warnings).join("\n"))
 }
