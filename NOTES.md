@@ -1,9 +1,5 @@
 # Notes
 
-## Open questions about the spec
-- **Should the watcher start if it can't save its first map?** It still exits with 2, since a mistyped `--map` is best told at once. Only a save that fails later is tried again.
-- **May cleaning keep more while a branch point is missing, even if no number was taken twice?** The files can't show that, since the real promotion may have left none, so rule 12 has it keep whatever that segment could be replayed on. That ends once the segment is back, or the period no longer depends on it.
-
 ## Rules that must always hold
 1. A moment is called recoverable only if a complete backup and an unbroken chain of segments lead to it.
 2. A segment past a branch point never fills a gap on the other branch.
@@ -37,7 +33,7 @@
 - A file whose number comes straight after a file of the period stays, however early it's dated.
 - The files on the far side of a gap stay, in case the missing segment turns up. If a whole branch is missing, all the files of lower branches stay, except for drills'.
 - A file with the same branch number but another `parent` is another promotion's, and a gap is named and kept as if it weren't there. If it's a sound segment in the place of one of mine, that place isn't called missing.
-- If the segment that a branch began after is missing, damaged or a misfit, nothing shows which promotion wrote it. So, unless it's on the first branch, whatever it could be replayed on stays, on lower branches too. The gap is still named only back to the nearest file with that branch number.
+- If the segment that a branch began after is missing, damaged or a misfit, nothing shows which promotion wrote it. So, unless it's on the first branch, whatever it could be replayed on stays, on lower branches too, even if no number was taken twice. The gap is still named only back to the nearest file with that branch number.
 - Gaps that the period doesn't depend on aren't named, and nor is anything before the archive's first file, by branch and then by number.
 - An `unneeded` line is about the file that had the name then. If that goes and the name comes back later, there's no `keep` line, so remove files by the `unneeded` command and not by the news.
 - An unsettled segment is only called missing if a later file of its history has settled, or it's replacing a damaged one. A segment with no file at all is named at once, even if what follows it is unsettled.
