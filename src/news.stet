@@ -1,6 +1,5 @@
 // Says what has changed between two surveys.
 import ./archive { File }
-import ./cleaning
 import ./coverage { Span, covers }
 import ./gaps { Run }
 import ./header { Place }
@@ -98,7 +97,7 @@ proof fn loss_has_a_cause(before: Survey, after: Survey) {
   }
 
   if not any i in 0..before.stored.files.size { has_vanished(before, after, i) } {
-    cleaning.needed_files_suffice(before, after)
+    survey.needed_files_suffice(before, after)
   }
 }
 

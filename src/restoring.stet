@@ -140,3 +140,27 @@ pub proof fn chain_is_copied(
     }
   }
 }
+
+// So the copies restore each moment that the chain did.
+pub proof fn moment_is_copied(
+  files: [File],
+  removed: [Size],
+  others: [File],
+  last: Int,
+  moment: Moment,
+) {
+  require are_copied_to(files, removed, others)
+  require 0 <= last < files.size and can_restore(files, removed, last, moment)
+  claim any twin, other in others {
+    other.header == files[last].header and can_restore(others, [], twin, moment)
+  }
+
+  backups =
+    range_list(0, files.size).filter(i => files[i].is_backup() and files[i].header.to <= moment)
+  if backups.first_where(i => has_chain(files, removed, i, last)) is some(first) {
+    if others.find_where(other => other.is_sound() and other.header == files[last].header)
+        is some(twin) {
+      chain_is_copied(files, removed, others, first, last, twin)
+    }
+  }
+}

@@ -3,7 +3,7 @@ import ./archive { Archive, File }
 import ./chains
 import ./gaps
 import ./header { Number, Place }
-import ./restoring { can_follow, can_restore, has_chain }
+import ./restoring { can_follow, has_chain }
 
 // For each file, returns whether a moment at or after `cutoff` depends on it, or would if the
 // missing segments turned up. Segments can land out of order, and a lost one may be found again.
@@ -189,48 +189,6 @@ pub fn base_moment(stored: Archive, index: Size, cutoff: Moment) -> Moment? {
   stored.files[try bases.max_by(i => stored.files[i].header.to)].header.to
 }
 
-// Returns the indexes of the files that can be removed. `needed` comes from `kept_files`.
-pub fn unneeded_files(stored: Archive, needed: [Bool], cutoff: Moment) -> List<Size> {
-  proved require is_enough(stored.files, needed, cutoff)
-
-  claim keeps_period_whole(stored.files, result, cutoff)
-  claim every i, file in stored.files {
-    result.has(i) == (file.is_sound() and not needed[i] and file.header.to < cutoff)
-  }
-
-  claim every i in result {
-    i < stored.files.size and stored.files[i].is_sound() and stored.files[i].header.to < cutoff
-  }
-
-  var unneeded = List<Size>()
-  for index, file in stored.files {
-    if file.is_sound() and not needed[index] and file.header.to < cutoff { unneeded.push(index) }
-  }
-
-  prove every last in 0..stored.files.size {
-    every moment: Moment {
-      if moment >= cutoff and can_restore(stored.files, [], last, moment) {
-        can_restore(stored.files, unneeded, last, moment)
-      }
-    }
-  } by {
-    moment_survives(stored.files, needed, unneeded, cutoff, last, moment)
-  }
-
-  unneeded
-}
-
-// Each moment from `cutoff` onward that can be restored still can be without the `removed` files.
-pub spec fn keeps_period_whole(files: [File], removed: [Size], cutoff: Moment) -> Bool {
-  every last in 0..files.size {
-    every moment: Moment {
-      if moment >= cutoff and can_restore(files, [], last, moment) {
-        can_restore(files, removed, last, moment)
-      }
-    }
-  }
-}
-
 // Whether the history can do without all that's before `start`. That segment can be replayed on a
 // backup from no later than `cutoff`, no earlier file holds part of the period, and no later branch
 // began before it, or may have.
@@ -302,87 +260,6 @@ spec fn awaits_same_segment(files: [File], a: Int, b: Int) -> Bool {
   files[a].place() == files[b].place() and not archive.has_sound_segment_at(files, files[a].place())
 }
 
-spec fn is_base(file: File, segment: File, cutoff: Moment) -> Bool {
+pub spec fn is_base(file: File, segment: File, cutoff: Moment) -> Bool {
   file.is_backup() and file.header.to <= cutoff and can_follow(file, segment)
-}
-
-proof fn moment_survives(
-  files: [File],
-  needed: [Bool],
-  removed: [Size],
-  cutoff: Moment,
-  last: Size,
-  moment: Moment,
-) {
-  require is_enough(files, needed, cutoff)
-  require every i in removed {
-    i < files.size and not needed[i] and files[i].header.to < cutoff
-  }
-
-  require moment >= cutoff and can_restore(files, [], last, moment)
-  claim can_restore(files, removed, last, moment)
-
-  backups =
-    range_list(0, files.size).filter(i => files[i].is_backup() and files[i].header.to <= moment)
-  if backups.first_where(i => has_chain(files, [], i, last)) is some(first) {
-    if files[first].header.to < cutoff {
-      chain_survives(files, needed, removed, cutoff, first, last, moment)
-    } else {
-      later_chain_survives(files, removed, first, last)
-    }
-  }
-}
-
-// No file of a chain ends before its first one does, so removing those that do can't break it.
-proof fn later_chain_survives(files: [File], removed: [Size], first: Int, last: Int) {
-  require 0 <= first < files.size and 0 <= last < files.size and has_chain(files, [], first, last)
-  require every i in removed {
-    i < files.size and files[i].header.to < files[first].header.to
-  }
-
-  claim has_chain(files, removed, first, last) and files[first].header.to <= files[last].header.to
-  decreases restoring.max_chain_size(files[last])
-
-  links = range_list(0, files.size).filter(i => can_follow(files[i], files[last]))
-  if links.first_where(i => has_chain(files, [], first, i)) is some(before) {
-    later_chain_survives(files, removed, first, before)
-  }
-}
-
-// Walking back along a chain, each file is needed until one has a backup from before the cutoff.
-proof fn chain_survives(
-  files: [File],
-  needed: [Bool],
-  removed: [Size],
-  cutoff: Moment,
-  first: Int,
-  last: Int,
-  moment: Moment,
-) {
-  require is_enough(files, needed, cutoff)
-  require every i in removed { i < files.size and not needed[i] }
-  require 0 <= first < files.size and 0 <= last < files.size and needed[last]
-  require files[first].is_backup() and files[first].header.to <= moment and cutoff <= moment
-  require has_chain(files, [], first, last)
-  claim any start in 0..files.size {
-    files[start].is_backup()
-      and files[start].header.to <= moment
-      and has_chain(files, removed, start, last)
-  }
-
-  decreases restoring.max_chain_size(files[last])
-
-  if first == last { return }
-
-  indexes = range_list(0, files.size)
-  if indexes.first_where(i => needed[i] and is_base(files[i], files[last], cutoff)) is some(base) {
-    // That backup is a chain's start by itself, so the rest of the old chain doesn't matter.
-    prove has_chain(files, removed, base, last)
-    return
-  }
-
-  if indexes.first_where(i => can_follow(files[i], files[last]) and has_chain(files, [], first, i))
-      is some(before) {
-    chain_survives(files, needed, removed, cutoff, first, before, moment)
-  }
 }

@@ -1,3 +1,4 @@
+import ./cleaning
 import ./samples { backup, minute, names_of, place, segment, segments, with_times }
 
 fn unneeded(files: [File], cutoff: Int, drills: [Number] = []) -> Text {
@@ -5,7 +6,7 @@ fn unneeded(files: [File], cutoff: Int, drills: [Number] = []) -> Text {
   oldest = chains.oldest_backups(stored)
   needed = needed_files(stored, oldest, minute(cutoff), Set.of(drills))
   kept = kept_files(stored, oldest, needed, minute(cutoff), Set.of(drills))
-  names_of(stored, unneeded_files(stored, kept, minute(cutoff)))
+  names_of(stored, cleaning.unneeded_files(stored, kept, minute(cutoff)))
 }
 
 fn trunk() -> List<File> {

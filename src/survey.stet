@@ -2,6 +2,7 @@
 import ./archive { Archive, File }
 import ./breaks { Misfit }
 import ./chains
+import ./cleaning
 import ./coverage { Span }
 import ./findings { Finding, Stray }
 import ./gaps { Run }
@@ -61,7 +62,7 @@ pub type Survey {
     has_only_drills(@stored.files, @promise.drills)
   }
   claim @cutoff <= @at - @promise.keep
-  claim retention.keeps_period_whole(@stored.files, @unneeded, @cutoff)
+  claim cleaning.keeps_period_whole(@stored.files, @unneeded, @cutoff)
   claim every i in @unneeded { i < @stored.files.size and @stored.files[i].is_sound() }
   claim every i in @unneeded {
     @promise.drills.has(@stored.files[i].place().branch)
@@ -214,6 +215,56 @@ spec fn is_contradicted(file: File, found: [Finding]) -> Bool {
   any other in found { other is :file(rival) and archive.contradicts(file, rival) }
 }
 
+// Remove any or all of the listed names, and look again, at any time and with any promise. Each
+// moment of the period that was on the map still is.
+pub proof fn fresh_look_has_the_period(
+  found: [Finding],
+  before: Survey,
+  left: [Finding],
+  after: Survey,
+) {
+  require findings.have_distinct_names(found) and is_survey_of(before, found)
+  require is_left_after_cleaning(found, before, left) and is_survey_of(after, left)
+  claim every branch: Int, moment: Moment {
+    if moment >= before.at - before.promise.keep and coverage.covers(before.spans, branch, moment) {
+      coverage.covers(after.spans, branch, moment)
+    }
+  }
+
+  prove every i, file in before.stored.files {
+    if file.is_sound() and not before.unneeded.has(i) { left.has(:file(file)) }
+  }
+
+  prove every i, file in before.stored.files {
+    if file.is_sound() and not before.unneeded.has(i) { after.stored.files.has(file) }
+  }
+
+  needed_files_suffice(before, after)
+}
+
+// Whether `left` is what was `found`, less any of the names that the survey lists as unneeded.
+spec fn is_left_after_cleaning(found: [Finding], made: Survey, left: [Finding]) -> Bool {
+  (every each in left { found.has(each) }) and every each in found {
+    left.has(each) or any index in made.unneeded { made.stored.files[index].name == each.name() }
+  }
+}
+
+// If each file that was needed still has a sound copy, no moment from the cutoff on has been lost.
+pub proof fn needed_files_suffice(before: Survey, after: Survey) {
+  require restoring.are_copied_to(before.stored.files, before.unneeded, after.stored.files)
+  claim every branch: Int, moment: Moment {
+    if moment >= before.cutoff and coverage.covers(before.spans, branch, moment) {
+      coverage.covers(after.spans, branch, moment)
+    }
+  } by {
+    files = before.stored.files
+    holders = range_list(0, files.size).filter(i => files[i].place().branch == branch)
+    if holders.first_where(i => can_restore(files, [], i, moment)) is some(last) {
+      restoring.moment_is_copied(files, before.unneeded, after.stored.files, last, moment)
+    }
+  }
+}
+
 pub fn Survey.of(found: [Finding], promise: Promise, now: Moment) -> Survey {
   claim result.at == now and result.promise == promise
   claim is_survey_of(result, found)
@@ -239,7 +290,7 @@ pub fn Survey.of(found: [Finding], promise: Promise, now: Moment) -> Survey {
     at: now,
     promise,
     verdict: judge(stored, strays, current, promise, now),
-    unneeded: if hides_files(strays) { [] } else { retention.unneeded_files(stored, kept, cutoff) },
+    unneeded: if hides_files(strays) { [] } else { cleaning.unneeded_files(stored, kept, cutoff) },
     stored,
     strays: strays.sorted_by(stray => stray.name[..]),
     spans,
