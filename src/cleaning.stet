@@ -3,7 +3,7 @@ import ./archive { Archive, File }
 import ./restoring { can_follow, can_restore, has_chain }
 import ./retention { is_base, is_enough }
 
-// Returns the indexes of the files that can be removed. `kept` comes from `kept_files`.
+// Returns the indexes of the files that can be removed. `kept` comes from `retention.find_needs`.
 pub fn unneeded_files(stored: Archive, kept: [Bool], cutoff: Moment) -> List<Size> {
   proved require is_enough(stored.files, kept, cutoff)
 

@@ -138,7 +138,8 @@ pub fn gap_before(stored: Archive, index: Size) -> Gap? {
     if result is some(gap)
         and start < stored.files[index].place()
         and all_descend_from(stored.files, start) {
-      every i in gap.far_side { stored.files[i].place() >= start }
+      (every i in gap.far_side { stored.files[i].place() >= start })
+        and if stored.files[index].place().branch == start.branch { gap.far_side.size > 0 }
     }
   }
 
@@ -146,11 +147,19 @@ pub fn gap_before(stored: Archive, index: Size) -> Gap? {
     result is some(gap) and gap.missing.is_empty()
   }
 
+  claim if result is some(gap) { is_real_break(stored.files, stored.files[index], gap) }
+
   file = stored.files[index]
   if file.is_sound_segment() {
     if chains.links_to(stored, index).any(link => stored.files[link].is_segment()) { return none }
   } else if stored.has_sound_segment(file.place()) {
     return none  // That segment has the gap, if there is one.
+  }
+
+  prove if file.is_sound_segment()
+      and file.header.previous_place() is some(previous)
+      and has_sound_segment_at(stored.files, previous) {
+    is_off_previous(stored.files, file)
   }
 
   var wanted = try file.header.previous_place(), missing = List<Run>()
@@ -178,7 +187,14 @@ pub fn gap_before(stored: Archive, index: Size) -> Gap? {
 
     nearest = stored.files[end - 1].place()
     if nearest.branch == wanted.branch {
-      missing.append(absent_parts(stored, Run { ..Run.of(wanted), first: nearest.number }))
+      between = absent_parts(stored, Run { ..Run.of(wanted), first: nearest.number })
+      prove is_in_runs(between, wanted) or has_sound_segment_at(stored.files, wanted)
+      prove if between.first() is some(run) {
+        is_in_runs(between, Place { branch: run.branch, number: run.first })
+      }
+
+      prove between.is_empty() == has_sound_segment_at(stored.files, wanted)
+      missing.append(between)
       (start, past) = stored.range_at(nearest)
       return Gap { far_side: indexes(start, past), missing }
     }
@@ -225,118 +241,6 @@ fn end_of_far_side(stored: Archive, file: File, wanted: Place) -> Size {
   last + 1
 }
 
-// Returns the earlier files that the one at `index` would need if those that `gap_before` goes by
-// turned out to be another promotion's.
-pub fn other_far_sides(
-  stored: Archive,
-  index: Size,
-  cutoff: Moment,
-  drills: Set<Number>,
-) -> List<Size> {
-  require index < stored.files.size
-
-  claim every i in result { i < index }
-  claim every start: Place {
-    file = stored.files[index]
-    if all_descend_from(stored.files, start)
-        and (start < file.place()
-          or (start == file.place()
-            and not file.is_sound_segment()
-            and has_sound_segment_at(stored.files, start)))
-        and (file.place().branch == start.branch or is_origin_known(stored.files, file)) {
-      result.is_empty()
-    }
-  }
-
-  file = stored.files[index]
-  fork = file.header.parent else return []
-  if file.header.to >= cutoff and has_sound_rival(stored, file.place(), file) {
-    return whole_promotion(stored, index, fork, drills)
-  }
-
-  gap = gap_before(stored, index) else return []
-  previous = file.header.previous_place() else panic("a file with a parent has a segment before it")
-  if stored.files[..end_of_far_side(stored, file, previous)].last() is some(nearest)
-      and nearest.place().branch == file.place().branch {
-    is_taken = has_sound_rival(stored, nearest.place(), file)
-    return if is_taken { whole_promotion(stored, index, fork, drills) } else { [] }
-  }
-
-  // The gap reaches the branch point.
-  is_misfit = file.is_sound_segment() and gap.missing.is_empty()
-  if stored.has_sound_segment(fork) and not is_misfit { return [] }
-
-  // No promotion takes the first branch's number.
-  (_, end) = stored.range_at(fork)
-  if stored.files[..end].all(other => is_of_first_branch(other, fork.branch)) { return [] }
-  possible_origins(stored, fork, drills)
-}
-
-// The sound segments at one place all have the same header, so one can stand for them.
-fn has_sound_rival(stored: Archive, place: Place, file: File) -> Bool {
-  claim result == any other in stored.files {
-    other.place() == place and other.is_sound_segment() and other.is_rival_of(file)
-  }
-
-  stored.files_at(place).last_where(other => other.is_sound_segment()) is some(sound)
-    and sound.is_rival_of(file)
-}
-
-// Returns the earlier files of the same promotion as the one at `index`, and those that it began
-// on.
-fn whole_promotion(stored: Archive, index: Size, fork: Place, drills: Set<Number>) -> List<Size> {
-  proved require index < stored.files.size and stored.files[index].header.parent == fork
-
-  claim every i in result { i < index }
-
-  file = stored.files[index]
-  (start, end) = stored.range_at(fork)
-  own = indexes(end, index).filter(i => {
-    stored.files[i].place().branch == file.place().branch and stored.files[i].header.parent == fork
-  })
-
-  if stored.has_sound_segment(fork) { return own + indexes(start, end) }
-  own + possible_origins(stored, fork, drills)
-}
-
-fn is_of_first_branch(file: File, branch: Number) -> Bool {
-  file.place().branch == branch and file.header.parent is none
-}
-
-// Returns the files that may lead to the segment at `fork`, once that turns up. Nothing says which
-// promotion wrote it, and that one may have no file here. On each branch in turn, the segments that
-// are missing can reach back only as far as a sound one, which they would contradict.
-fn possible_origins(stored: Archive, fork: Place, drills: Set<Number>) -> List<Size> {
-  claim every i in result { i < stored.files.size and stored.files[i].place() <= fork }
-
-  var origins = List<Size>(), limit: Header? = none
-  for index in reverse 0..stored.range_at(fork).1 {
-    file = stored.files[index]
-    place = file.place()
-    if place.number > fork.number or (place.branch < fork.branch and file.is_on(drills)) {
-      continue
-    }
-
-    if limit is some(sound)
-        and sound.place.branch == place.branch
-        and sound.parent == file.header.parent
-        and place.number < sound.place.number {
-      continue
-    }
-
-    origins.push(index)
-    is_next_limit = if limit is some(sound) {
-      place.branch + 1 == sound.place.branch and place.number <= sound.place.number
-    } else {
-      place.branch == fork.branch and place.number < fork.number
-    }
-
-    if file.is_sound_segment() and is_next_limit { limit = file.header }
-  }
-
-  origins
-}
-
 // Whether `place` has no sound segment, and lies between `file` and the nearest earlier file on the
 // branch of the segment before it. That segment counts if the archive has any earlier file at all.
 // Rivals of `file` count for neither, unless that segment is one.
@@ -355,6 +259,18 @@ pub spec fn is_lacking_before(files: [File], file: File, place: Place) -> Bool {
       other.place() <= place
         and not other.is_rival_of(file)
         and (place == previous or other.place().branch == place.branch)
+    }
+}
+
+// Whether `file` can't be reached from the sound segment before it, if there is one, and no sound
+// segment in its own place answers for it. Only such a neighbor leaves a gap with nothing missing.
+pub spec fn is_real_break(files: [File], file: File, gap: Gap) -> Bool {
+  previous = file.header.previous_place() else return false
+  (file.is_sound_segment() or not has_sound_segment_at(files, file.place()))
+    and if file.is_sound_segment() and gap.missing.is_empty() {
+      is_off_previous(files, file)
+        and gap.far_side.size > 0
+        and every i in gap.far_side { i < files.size and files[i].place() == previous }
     }
 }
 
@@ -380,16 +296,6 @@ pub spec fn all_descend_from(files: [File], start: Place) -> Bool {
       if file.place().branch > start.branch and file.header.parent is some(fork) {
         fork >= start and has_branch_up_to(files, fork)
       }
-    }
-}
-
-// Whether it's known which promotion the file's branch began on.
-pub spec fn is_origin_known(files: [File], file: File) -> Bool {
-  fork = file.header.parent else return true
-  (has_sound_segment_at(files, fork)
-      and not (file.header.previous_place() == fork and is_off_previous(files, file)))
-    or every other in files {
-      if other.place() <= fork { is_of_first_branch(other, fork.branch) }
     }
 }
 

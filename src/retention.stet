@@ -1,93 +1,74 @@
 // Decides which files are needed to restore the moments from a cutoff onward.
 import ./archive { Archive, File }
 import ./chains
-import ./gaps
+import ./gaps { Gap }
 import ./header { Number, Place }
+import ./promotions
 import ./restoring { can_follow, has_chain }
 
-// For each file, returns whether a moment at or after `cutoff` depends on it, or would if the
-// missing segments turned up. Segments can land out of order, and a lost one may be found again.
-// A drill only counts where that's what keeps a moment of the period restorable.
-pub fn needed_files(
-  stored: Archive,
-  oldest: [Size?],
-  cutoff: Moment,
-  drills: Set<Number>,
-) -> List<Bool> {
-  proved require chains.are_oldest_backups(stored.files, oldest)
-
-  claim is_enough(stored.files, result, cutoff)
-  claim every i, file in stored.files {
-    if file.header.to >= cutoff or may_become_base(stored.files, file, cutoff) {
-      result[i] or file.is_on(drills)
-    }
-  }
-
-  claim needs_nothing_superseded(stored.files, result, cutoff)
-
-  var needed = files_of_period(stored, cutoff)
-  for index, file in stored.files {
-    if file.is_on(drills) {
-      needed[index] = is_restored_across(stored, oldest[index], file, cutoff)
-    }
-  }
-
-  for index in reverse 0..stored.files.size {
-    invariant every i in index..stored.files.size {
-      if needed[i] { is_supported(stored.files, needed, i, cutoff) }
-    }
-
-    invariant every i in index..stored.files.size {
-      if needed[i] { has_its_backups(stored.files, needed, i) }
-    }
-
-    if needed[index] { mark(edit needed, supports(stored, index, cutoff, drills)) }
-  }
-
-  needed
+// Each list has an answer for every file of the archive.
+pub data Needs {
+  // Whether a moment of the period depends on the file, or would if the missing segments turned up.
+  // The breaks before these files are the ones that are named.
+  depended_on: List<Bool>,
+  // Whether cleaning keeps the file. That's the same, but for two things:
+  // - A drill only counts where that keeps a moment of the period restorable.
+  // - More is kept where two promotions may have taken one branch number.
+  kept: List<Bool>,
 }
 
-// Adds to `needed` what a gap's segments could need, if another promotion took their branch's
-// number too. That's only a guess, so the breaks behind those files aren't named.
-pub fn kept_files(
-  stored: Archive,
-  oldest: [Size?],
-  needed: [Bool],
-  cutoff: Moment,
-  drills: Set<Number>,
-) -> List<Bool> {
+// Starts with the files of the period, and walks back through the archive, marking what each marked
+// file needs. It crosses gaps, since segments can land out of order, and a lost one may be found.
+pub fn find_needs(stored: Archive, oldest: [Size?], cutoff: Moment, drills: Set<Number>) -> Needs {
   proved require chains.are_oldest_backups(stored.files, oldest)
-  proved require is_enough(stored.files, needed, cutoff)
-  proved require needs_nothing_superseded(stored.files, needed, cutoff)
 
-  claim is_enough(stored.files, result, cutoff)
-  claim every i in 0..needed.size {
-    if needed[i] { result[i] }
+  claim is_enough(stored.files, result.depended_on, cutoff)
+  claim is_enough(stored.files, result.kept, cutoff)
+  claim every i, file in stored.files {
+    if file.header.to >= cutoff or may_become_base(stored.files, file, cutoff) {
+      result.depended_on[i] and (result.kept[i] or file.is_on(drills))
+    }
   }
 
-  claim needs_nothing_superseded(stored.files, result, cutoff)
+  claim needs_nothing_superseded(stored.files, result.depended_on, cutoff)
+  claim needs_nothing_superseded(stored.files, result.kept, cutoff)
+  claim every i in 0..stored.files.size {
+    if drills.is_empty() and result.depended_on[i] { result.kept[i] }
+  }
 
-  var kept = copy needed
+  var depended_on = files_of_period(stored, cutoff)
+  var kept = List.filled_by(stored.files.size, i => {
+    file = stored.files[i]
+    if file.is_on(drills) {
+      is_restored_across(stored, oldest[i], file, cutoff)
+    } else {
+      depended_on[i]
+    }
+  })
+
   for index in reverse 0..stored.files.size {
-    invariant kept.size == needed.size and every i in 0..needed.size {
-      if needed[i] { kept[i] }
-    }
-
-    invariant every i in index..stored.files.size {
-      if kept[i] { is_supported(stored.files, kept, i, cutoff) }
-    }
-
+    invariant are_supported_from(stored.files, depended_on, index, cutoff)
+    invariant are_supported_from(stored.files, kept, index, cutoff)
+    invariant needs_nothing_superseded(stored.files, depended_on, cutoff)
     invariant needs_nothing_superseded(stored.files, kept, cutoff)
 
-    if not kept[index] { continue }
-    if not needed[index] { mark(edit kept, supports(stored, index, cutoff, drills)) }
-    is_safe = oldest[index] is some(first) and stored.files[first].header.to <= cutoff
-    if stored.files[index].is_backup() or not is_safe {
-      mark(edit kept, gaps.other_far_sides(stored, index, cutoff, drills))
+    if not depended_on[index] and not kept[index] { continue }
+    (near_side, gap) = supports(stored, index, cutoff)
+    if depended_on[index] {
+      mark(edit depended_on, near_side)
+      if gap is some(before) { mark(edit depended_on, before.far_side) }
+    }
+
+    if kept[index] {
+      mark(edit kept, near_side)
+      if gap is some(before) { mark(edit kept, far_side_to_keep(stored, before, drills)) }
+      if not is_replayable(stored, oldest[index], stored.files[index], cutoff) {
+        mark(edit kept, promotions.needed_in_case(stored, index, gap, cutoff, drills))
+      }
     }
   }
 
-  kept
+  Needs { depended_on, kept }
 }
 
 // For each file, returns whether it belongs to the period, by its own times or by its place.
@@ -126,49 +107,64 @@ fn is_restored_across(stored: Archive, backup: Size?, file: File, cutoff: Moment
   backup is some(first) and stored.files[first].header.to < cutoff <= file.header.to
 }
 
+// Whether `file` is a segment, and `backup`, the oldest that leads to it, is no later than the
+// cutoff. Then it doesn't matter what other promotions there were.
+fn is_replayable(stored: Archive, backup: Size?, file: File, cutoff: Moment) -> Bool {
+  file.is_segment() and backup is some(first) and stored.files[first].header.to <= cutoff
+}
+
 fn mark(edit needed: [Bool], indexes: [Size]) {
   claim every i in 0..needed.size { needed[i] == ((old needed)[i] or indexes.has(i)) }
 
   for index in indexes { needed[index] = true }
 }
 
-// Returns the earlier files that the one at `index` needs.
-fn supports(stored: Archive, index: Size, cutoff: Moment, drills: Set<Number>) -> List<Size> {
+// Returns the earlier files that the one at `index` needs on this side of any gap, and that gap.
+fn supports(stored: Archive, index: Size, cutoff: Moment) -> (List<Size>, Gap?) {
   require index < stored.files.size
 
-  claim every i in result { i < index }
-  claim (any i in result { is_base(stored.files[i], stored.files[index], cutoff) })
+  claim every i in result.0 { i < index }
+  claim if result.1 is some(gap) {
+    every i in gap.far_side { i < index }
+  }
+
+  claim (any i in result.0 { is_base(stored.files[i], stored.files[index], cutoff) })
     or every i, file in stored.files {
-      if can_follow(file, stored.files[index]) { result.has(i) }
+      if can_follow(file, stored.files[index]) { result.0.has(i) }
     }
 
   claim every i in 0..index {
-    if awaits_same_segment(stored.files, i, index) { result.has(i) }
+    if awaits_same_segment(stored.files, i, index) { result.0.has(i) }
   }
 
   claim every start: Place {
     if is_fresh_start(stored.files, start, cutoff) and stored.files[index].place() >= start {
-      every i in result { stored.files[i].place() >= start }
+      (every i in result.0 { stored.files[i].place() >= start })
+        and if result.1 is some(gap) {
+          every i in gap.far_side { stored.files[i].place() >= start }
+        }
     }
   }
 
   links = chains.links_to(stored, index)
   if base_moment(stored, index, cutoff) is some(taken) {
     // Copies of the backup stay too, since someone made them on purpose.
-    return links.filter(i => stored.files[i].is_backup() and stored.files[i].header.to == taken)
+    bases = links.filter(i => stored.files[i].is_backup() and stored.files[i].header.to == taken)
+    return (bases, none)
   }
 
   place = stored.files[index].place()
   earlier_here = archive.indexes(stored.range_at(place).0, index)
-  if gaps.gap_before(stored, index) is some(gap) {
-    // A drill's files aren't kept on the chance that a missing branch began there.
-    far_side =
-      gap.far_side.filter(i => not (gap.is_origin_unknown and stored.files[i].is_on(drills)))
-    return links + far_side + earlier_here
-  }
+  gap = gaps.gap_before(stored, index)
+  if gap is not none { return (links + earlier_here, gap) }
 
   // Until this place has a sound segment, any of its backups may be the one to replay that on.
-  if stored.has_sound_segment(place) { links } else { earlier_here }
+  (if stored.has_sound_segment(place) { links } else { earlier_here }, none)
+}
+
+// A drill's files aren't kept on the chance that a missing branch began there.
+fn far_side_to_keep(stored: Archive, gap: Gap, drills: Set<Number>) -> List<Size> {
+  gap.far_side.filter(i => not (gap.is_origin_unknown and stored.files[i].is_on(drills)))
 }
 
 // Returns the moment of the newest backup, no later than `cutoff`, that the segment at `index` can
@@ -195,7 +191,7 @@ pub fn base_moment(stored: Archive, index: Size, cutoff: Moment) -> Moment? {
 pub spec fn is_fresh_start(files: [File], start: Place, cutoff: Moment) -> Bool {
   gaps.all_descend_from(files, start)
     and (every file in files {
-      if file.place().branch > start.branch { gaps.is_origin_known(files, file) }
+      if file.place().branch > start.branch { promotions.is_origin_known(files, file) }
     })
     and (any segment in files {
       segment.place() == start and any backup in files { is_base(backup, segment, cutoff) }
@@ -231,6 +227,15 @@ pub spec fn is_enough(files: [File], needed: [Bool], cutoff: Moment) -> Bool {
     and every i in 0..files.size {
       if needed[i] { is_supported(files, needed, i, cutoff) }
     }
+}
+
+// Each needed file from `start` on has what it needs.
+spec fn are_supported_from(files: [File], needed: [Bool], start: Int, cutoff: Moment) -> Bool {
+  every i in start..files.size {
+    if needed[i] {
+      is_supported(files, needed, i, cutoff) and has_its_backups(files, needed, i)
+    }
+  }
 }
 
 spec fn is_supported(files: [File], needed: [Bool], index: Int, cutoff: Moment) -> Bool {

@@ -3,10 +3,8 @@ import ./samples { backup, minute, names_of, place, segment, segments, with_time
 
 fn unneeded(files: [File], cutoff: Int, drills: [Number] = []) -> Text {
   stored = Archive.of(files)
-  oldest = chains.oldest_backups(stored)
-  needed = needed_files(stored, oldest, minute(cutoff), Set.of(drills))
-  kept = kept_files(stored, oldest, needed, minute(cutoff), Set.of(drills))
-  names_of(stored, cleaning.unneeded_files(stored, kept, minute(cutoff)))
+  needs = find_needs(stored, chains.oldest_backups(stored), minute(cutoff), Set.of(drills))
+  names_of(stored, cleaning.unneeded_files(stored, needs.kept, minute(cutoff)))
 }
 
 fn trunk() -> List<File> {

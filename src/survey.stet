@@ -276,21 +276,17 @@ pub fn Survey.of(found: [Finding], promise: Promise, now: Moment) -> Survey {
   branch_tips = tips.find_tips(stored, oldest)
   current = branch_tips.last_where(tip => not promise.drills.has(tip.branch))
   cutoff = min(now, end_of_history(stored, oldest, current, promise.drills, now)) - promise.keep
-  needed = retention.needed_files(stored, oldest, cutoff, promise.drills)
-  kept = retention.kept_files(stored, oldest, needed, cutoff, promise.drills)
-
-  // A drill's breaks are named too, though no files are kept in case they're mended.
-  (missing, misfits) = if promise.drills.is_empty() {
-    breaks.find_breaks(stored, needed, cutoff)
-  } else {
-    breaks.find_breaks(stored, retention.needed_files(stored, oldest, cutoff, Set()), cutoff)
-  }
-
+  needs = retention.find_needs(stored, oldest, cutoff, promise.drills)
+  (missing, misfits) = breaks.find_breaks(stored, needs.depended_on, cutoff)
   Survey {
     at: now,
     promise,
     verdict: judge(stored, strays, current, promise, now),
-    unneeded: if hides_files(strays) { [] } else { cleaning.unneeded_files(stored, kept, cutoff) },
+    unneeded: if hides_files(strays) {
+      []
+    } else {
+      cleaning.unneeded_files(stored, needs.kept, cutoff)
+    },
     stored,
     strays: strays.sorted_by(stray => stray.name[..]),
     spans,
