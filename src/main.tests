@@ -1,42 +1,57 @@
-// These tests run the real main on a simulated machine. Its clock is decades past the samples'
-// times, so periods count back from the newest file.
+// These tests run the real main on a simulated machine.
 import file_details
 import io
 import tasks
-import time
 import server/scenarios {
   CommandResult, HostProcess, becomes_true, main_host, read_file, remove_file, run_command,
   start_command, write_file,
 }
 import ./archive { File }
 import ./header { Header }
-import ./samples { backup, contents, place, segment, segments, short, with_times }
+import ./samples { backup, contents, damaged, named, place, segment, segments, short, with_times }
 
-const options = "--database shop --keep 20m"
+// The age of an archive whose database has stopped, so that periods count back from its last file.
+const a_year = 24h * 365
 
-fn land(file: File) { write_file("top/{file.name}", contents(file)) }
-
-// Branch 2 began after segment 1/3.
-fn archive_files() -> List<File> {
-  segments(1, [0, 1, 2, 3, 4]) + segments(2, [4, 5], place(1, 3)) + [backup(1, 1), backup(1, 3)]
-}
-
-// Runs a scene with those files in top/.
-fn with_archive(scene: fn()) {
+// Runs a scene on a machine that has `files` in top/. Its clock is `age` past the newest of them.
+fn with_archive(files: [File], age: Duration = 0s, scene: fn()) {
   scenarios.run(main, autostart: false, () => {
-    scenarios.move_clock(samples.minute(60) - Clock.now())
-    for file in archive_files() { land(file) }
+    if files.map(file => file.header.to).max() is some(newest) {
+      scenarios.move_clock(newest + age - Clock.now())
+    }
+
+    for file in files { land(file) }
     scene()
   })
 }
 
+fn land(file: File) { write_file("top/{file.name}", contents(file)) }
+
+// Branch 2 began after segment 1/3.
+fn after_failover() -> List<File> {
+  segments(1, [0, 1, 2, 3, 4]) + segments(2, [4, 5], place(1, 3)) + [backup(1, 1), backup(1, 3)]
+}
+
+fn command_line(command: Str, keep: Str = "20m") -> Text {
+  "{command} top --database shop --keep {keep}"
+}
+
+fn howfar(command: Str, keep: Str = "20m") -> CommandResult {
+  run_command(command_line(command, keep))
+}
+
+// Doesn't wait for the files to settle.
+fn howfar_at_once(command: Str, keep: Str = "30m") -> CommandResult {
+  howfar("{command} --settle 0s", keep)
+}
+
 fn report_without_time() -> Text {
-  short(run_command("report top {options}").stdout.cut('\n').1 else panic("it printed no line"))
+  short(howfar("report").stdout.cut('\n').1 else panic("it printed no line"))
 }
 
 test "a report has the verdict, each branch's chain, the map and the unneeded files"
     with scenarios {
-  with_archive(() => {
+  with_archive(after_failover(), () => {
     expect report_without_time() == """
       promise: kept
       branch 1: tip 1/4 at 00:50, safe back to 00:15 from b1-1
@@ -49,12 +64,12 @@ test "a report has the verdict, each branch's chain, the map and the unneeded fi
       unneeded: s1-2
 
       """
-    expect run_command("report top {options}").exit_code == 0
+    expect howfar("report").exit_code == 0
   })
 }
 
 test "a report names the missing segment, and each file that doesn't count" with scenarios {
-  with_archive(() => {
+  with_archive(after_failover(), () => {
     write_file("top/s2-4", contents(segment(2, 4, place(1, 3))).replace("body", "b"))
     land(File { ..with_times(segment(1, 1), 10, 19), name: "rival" })
     write_file("top/other", contents(segment(1, 9)).replace("shop", "blog"))
@@ -74,38 +89,38 @@ test "a report names the missing segment, and each file that doesn't count" with
       ignored: x�promise: kept: it has no header
 
       """
-    expect run_command("report top {options}").exit_code == 1
+    expect howfar("report").exit_code == 1
   })
 }
 
 test "a report names a misfit" with scenarios {
-  with_archive(() => {
+  with_archive(after_failover(), () => {
     land(with_times(segment(2, 5, place(1, 3)), 51, 60))
     expect report_without_time().contains("\nmisfit: s2-5 doesn't follow on from s2-4\n")
   })
 }
 
 test "the promise can be broken by a short chain, or an old or future tip" with scenarios {
-  with_archive(() => {
-    too_short = run_command("report top --database shop --keep 7d")
+  with_archive(after_failover(), () => {
+    too_short = howfar("report", keep: "7d")
     expect too_short.exit_code == 1 and too_short.stdout.contains("far enough")
     scenarios.wait(10m)
-    expect run_command("report top {options}").exit_code == 0
-    stale = run_command("report top {options} --max-lag 5m")
+    expect howfar("report").exit_code == 0
+    stale = howfar("report --max-lag 5m")
     expect stale.exit_code == 1 and stale.stdout.contains("too old")
     scenarios.wait(9m)
-    expect run_command("report top {options}").exit_code == 0
+    expect howfar("report").exit_code == 0
     scenarios.wait(1m)
-    expect run_command("report top {options}").exit_code == 1
+    expect howfar("report").exit_code == 1
     land(with_times(segment(2, 6, place(1, 3)), 60, 9_000))
-    misdated = run_command("report top {options}")
+    misdated = howfar("report")
     expect misdated.exit_code == 1 and misdated.stdout.contains("dated in the future")
   })
 }
 
 test "a missing folder or a bad option is trouble, and not a verdict" with scenarios {
-  with_archive(() => {
-    expect run_command("report nowhere {options}")
+  with_archive(after_failover(), () => {
+    expect run_command("report nowhere --database shop --keep 20m")
       == CommandResult { exit_code: 2, stderr: "howfar: \"nowhere\": no such file or folder\n" }
     expect run_command("report top --database shop --keep=-1h").exit_code == 2
     expect run_command("report top --database shop").exit_code == 2
@@ -113,73 +128,60 @@ test "a missing folder or a bad option is trouble, and not a verdict" with scena
 }
 
 test "removing the unneeded files keeps the promise, and leaves nothing to remove" with scenarios {
-  with_archive(() => {
-    listed = run_command("unneeded top/ {options}")
+  with_archive(after_failover(), () => {
+    listed = run_command("unneeded top/ --database shop --keep 20m")
     expect listed == CommandResult { stdout: "top/s1-0\ntop/b1-1\ntop/s1-1\ntop/s1-2\n" }
     for path in listed.stdout.lines() { remove_file(path) }
-    expect run_command("report top {options}").exit_code == 0
-    expect run_command("unneeded top {options}") == CommandResult {}
+    expect howfar("report").exit_code == 0
+    expect howfar("unneeded") == CommandResult {}
   })
 }
 
 test "a path with a newline is only listed with --null" with scenarios {
-  with_archive(() => {
+  with_archive(after_failover(), () => {
     write_file("top/x\nb1-3", contents(segment(1, 2)))
-    refused = run_command("unneeded top {options}")
+    refused = howfar("unneeded")
     expect refused.exit_code == 2 and refused.stdout == "" and refused.stderr.contains("--null")
-    expect run_command("unneeded top -0 {options}").stdout.ends_with("\0top/s1-2\0top/x\nb1-3\0")
+    expect howfar("unneeded -0").stdout.ends_with("\0top/s1-2\0top/x\nb1-3\0")
   })
 }
 
 test "nothing is unneeded while a file can't be read" with scenarios {
-  with_archive(() => {
+  with_archive(after_failover(), () => {
     main_host().edit_disk(disk => disk.denied = ["top/s1-4"])
-    refused = run_command("unneeded top {options}")
+    refused = howfar("unneeded")
     expect refused.exit_code == 2 and refused.stdout == ""
     expect report_without_time().ends_with("unreadable: s1-4: access is denied\n")
   })
 }
 
 test "a broken promise doesn't pass for kept when its branch can't be read" with scenarios {
-  with_archive(() => {
+  with_archive(after_failover(), () => {
     remove_file("top/s2-4")
     main_host().edit_disk(disk => disk.denied = ["top/s2-5"])
     expect report_without_time().starts_with("promise: BROKEN")
-    expect run_command("report top {options}").exit_code == 1
+    expect howfar("report").exit_code == 1
   })
-}
-
-// Times are on 2026-03-01, and are written like 10:05.
-fn write_segment(name: Str, place_fields: Str, from: Str, to: Str, body: Str = "body") {
-  times = "from=2026-03-01T{from}:00Z to=2026-03-01T{to}:00Z"
-  write_file("archive/{name}", "HFB1 segment database=shop {place_fields} {times} size=4\n{body}")
-}
-
-fn write_backup(name: Str, place_fields: Str, at: Str, body: Str = "body") {
-  times = "at=2026-03-01T{at}:00Z"
-  write_file("archive/{name}", "HFB1 backup database=shop {place_fields} {times} size=4\n{body}")
 }
 
 // Branch 2 began after segment 1/2, and branch 1 went on and took a backup.
-fn with_failover(scene: fn()) {
-  scenarios.run(main, autostart: false, () => {
-    write_segment("log/1-1", "segment=1/1", "10:00", "10:10")
-    write_segment("log/1-2", "segment=1/2", "10:10", "10:20")
-    write_segment("log/1-3", "segment=1/3", "10:20", "10:30")
-    write_segment("log/1-4", "segment=1/4", "10:30", "10:40")
-    write_segment("log/2-3", "segment=2/3 parent=1/2", "10:20", "10:28")
-    write_segment("log/2-4", "segment=2/4 parent=1/2", "10:28", "10:45")
-    write_backup("base/first", "segment=1/1", "10:05")
-    write_backup("base/second", "segment=1/3", "10:22")
-    scene()
-  })
+fn two_branches() -> List<File> {
+  segments(1, [1, 2, 3, 4]) + [
+    backup(1, 1),
+    with_times(backup(1, 3), 32, 32),
+    with_times(segment(2, 3, place(1, 2)), 30, 38),
+    second_tip(),
+  ]
 }
+
+fn second_tip() -> File { with_times(segment(2, 4, place(1, 2)), 38, 55) }
+fn backup_in_second_tip() -> File { with_times(backup(2, 4, place(1, 2)), 40, 40) }
 
 fn run_plan(request: Str, keep: Str = "3650d") -> CommandResult {
-  run_command("plan archive --database shop --keep {keep} --settle 0s {request}")
+  howfar_at_once("plan {request}", keep)
 }
 
-fn listing(names: Str) -> Text { names.words().map(name => "archive/{name}\n").join("") }
+fn listing(names: Str) -> Text { names.words().map(name => "top/{name}\n").join("") }
 
 // Returns what's said about a moment that can't be restored.
 fn no_plan(request: Str, keep: Str = "3650d") -> Text {
@@ -195,74 +197,75 @@ fn expect_refusal(request: Str, reason: Str) {
 }
 
 test "a plan follows the current branch back across its failover" with scenarios {
-  with_failover(() => {
-    expect run_plan("--to 2026-03-01T10:35:00Z") == CommandResult {
-      stdout: listing("base/first log/1-1 log/1-2 log/2-3 log/2-4"),
-      stderr: "plan: branch 2, to 2026-03-01T10:35:00Z\n",
+  with_archive(two_branches(), age: a_year, () => {
+    expect run_plan("--to 1970-01-01T00:45:00Z") == CommandResult {
+      stdout: listing("b1-1 s1-1 s1-2 s2-3 s2-4"),
+      stderr: "plan: branch 2, to 1970-01-01T00:45:00Z\n",
     }
   })
 }
 
 test "a plan can be for a branch that was left behind" with scenarios {
-  with_failover(() => {
-    expect run_plan("--to 2026-03-01T10:30:00Z --branch 1 --null") == CommandResult {
-      stdout: "archive/base/second\0archive/log/1-3\0",
-      stderr: "plan: branch 1, to 2026-03-01T10:30:00Z\n",
+  with_archive(two_branches(), age: a_year, () => {
+    expect run_plan("--to 1970-01-01T00:40:00Z --branch 1 --null") == CommandResult {
+      stdout: "top/b1-3\0top/s1-3\0",
+      stderr: "plan: branch 1, to 1970-01-01T00:40:00Z\n",
     }
 
-    alone = run_plan("--to 2026-03-01T10:22:00Z --branch 1")
-    expect alone.exit_code == 0 and alone.stdout == listing("base/second")
+    alone = run_plan("--to 1970-01-01T00:32:00Z --branch 1")
+    expect alone.exit_code == 0 and alone.stdout == listing("b1-3")
   })
 }
 
 test "a plan for the tip takes the first sound copies, and ends with the tip" with scenarios {
-  with_failover(() => {
-    for name in ["2-3", "2-4"] { remove_file("archive/log/{name}") }
-    write_segment("a/1-2", "segment=1/2", "10:10", "10:20", body: "bo")
-    write_segment("b/1-2", "segment=1/2", "10:10", "10:20")
-    write_segment("log/1-4", "segment=1/4", "10:30", "10:30")
-    write_backup("base/second", "segment=1/2", "10:12")
-    write_backup("base/third", "segment=1/3", "10:25", body: "bo")
+  with_archive(two_branches(), age: a_year, () => {
+    for name in ["2-3", "2-4"] { remove_file("top/s{name}") }
+    land(named("a/1-2", damaged(segment(1, 2), size: 2)))
+    land(named("b/1-2", segment(1, 2)))
+    land(with_times(segment(1, 4), 40, 40))
+    land(with_times(backup(1, 2), 22, 22))
+    land(damaged(backup(1, 3), size: 2))
     expect run_plan("--to tip") == CommandResult {
-      stdout: listing("base/second b/1-2 log/1-3 log/1-4"),
-      stderr: "plan: branch 1, to 2026-03-01T10:30:00Z\n",
+      stdout: listing("b1-2 b/1-2 s1-3 s1-4"),
+      stderr: "plan: branch 1, to 1970-01-01T00:40:00Z\n",
     }
   })
 }
 
 test "a plan says how many of its files cleaning may remove" with scenarios {
-  with_failover(() => {
-    write_backup("base/third", "segment=2/4 parent=1/2", "10:30")
-    write_backup("base/fourth", "segment=1/4", "10:31")
-    expect run_plan("--to 2026-03-01T11:15:00+01:00", keep: "5m") == CommandResult {
-      stdout: listing("base/first log/1-1 log/1-2"),
-      stderr: "plan: branch 2, to 2026-03-01T10:15:00Z\nwarning: cleaning may remove 3 of these files\n",
+  with_archive(two_branches(), age: a_year, () => {
+    land(backup_in_second_tip())
+    land(with_times(backup(1, 4), 41, 41))
+    expect run_plan("--to 1970-01-01T01:25:00+01:00", keep: "5m") == CommandResult {
+      stdout: listing("b1-1 s1-1 s1-2"),
+      stderr: "plan: branch 2, to 1970-01-01T00:25:00Z\nwarning: cleaning may remove 3 of these files\n",
     }
 
     expect not run_plan("--to tip", keep: "5m").stderr.contains("warning")
 
     // A later backup takes over from the first, but segment 1/2 is still needed.
-    write_backup("base/third", "segment=1/2", "10:18")
-    some_needed = run_plan("--to 2026-03-01T10:15:00Z", keep: "5m")
-    expect some_needed.stdout == listing("base/first log/1-1 log/1-2")
+    remove_file("top/b2-4")
+    land(with_times(backup(1, 2), 28, 28))
+    some_needed = run_plan("--to 1970-01-01T00:25:00Z", keep: "5m")
+    expect some_needed.stdout == listing("b1-1 s1-1 s1-2")
     expect some_needed.stderr.ends_with("\nwarning: cleaning may remove 2 of these files\n")
   })
 }
 
 test "the other branch's segment doesn't fill a gap in a plan" with scenarios {
-  with_failover(() => {
-    remove_file("archive/log/2-3")
-    expect no_plan("--to 2026-03-01T10:25:00Z") == """
-      howfar: branch 2 can't be restored to 2026-03-01T10:25:00Z
-      earlier: 2026-03-01T10:20:00Z
+  with_archive(two_branches(), age: a_year, () => {
+    remove_file("top/s2-3")
+    expect no_plan("--to 1970-01-01T00:35:00Z") == """
+      howfar: branch 2 can't be restored to 1970-01-01T00:35:00Z
+      earlier: 1970-01-01T00:30:00Z
       missing: segment 2/3
 
       """
-    write_backup("base/third", "segment=2/4 parent=1/2", "10:30")
-    expect no_plan("--to 2026-03-01T10:25:00Z") == """
-      howfar: branch 2 can't be restored to 2026-03-01T10:25:00Z
-      earlier: 2026-03-01T10:20:00Z
-      later: 2026-03-01T10:30:00Z
+    land(backup_in_second_tip())
+    expect no_plan("--to 1970-01-01T00:35:00Z") == """
+      howfar: branch 2 can't be restored to 1970-01-01T00:35:00Z
+      earlier: 1970-01-01T00:30:00Z
+      later: 1970-01-01T00:40:00Z
       missing: segment 2/3
 
       """
@@ -270,20 +273,20 @@ test "the other branch's segment doesn't fill a gap in a plan" with scenarios {
 }
 
 test "a gap from before the period is named, though the report doesn't name it" with scenarios {
-  with_failover(() => {
-    remove_file("archive/log/1-2")
-    write_backup("base/third", "segment=2/4 parent=1/2", "10:30")
-    expect not run_command("report archive --database shop --keep 1m").stdout.contains("missing")
-    expect no_plan("--to 2026-03-01T10:25:00Z", keep: "1m").ends_with("\nmissing: segment 1/2\n")
+  with_archive(two_branches(), age: a_year, () => {
+    remove_file("top/s1-2")
+    land(backup_in_second_tip())
+    expect not howfar("report", keep: "1m").stdout.contains("missing")
+    expect no_plan("--to 1970-01-01T00:35:00Z", keep: "1m").ends_with("\nmissing: segment 1/2\n")
   })
 }
 
 test "a plan doesn't settle for less than a damaged tip" with scenarios {
-  with_failover(() => {
-    write_segment("log/2-4", "segment=2/4 parent=1/2", "10:28", "10:45", body: "bo")
+  with_archive(two_branches(), age: a_year, () => {
+    land(damaged(second_tip(), size: 2))
     expect no_plan("--to tip") == """
-      howfar: branch 2 can't be restored to its tip at 2026-03-01T10:45:00Z
-      earlier: 2026-03-01T10:28:00Z
+      howfar: branch 2 can't be restored to its tip at 1970-01-01T00:55:00Z
+      earlier: 1970-01-01T00:38:00Z
       missing: segment 2/4
 
       """
@@ -291,82 +294,75 @@ test "a plan doesn't settle for less than a damaged tip" with scenarios {
 }
 
 test "a plan is refused for a bad moment, or a branch with no settled file" with scenarios {
-  with_failover(() => {
-    expect_refusal(each("", "--to now", "--to 2026-03-01", "--to 2026-03-01T10:15:00"), "--to")
-    expect_refusal("--to 2026-03-01T10:15:00Z --branch 3", "branch 3 has no settled file")
+  with_archive(two_branches(), age: a_year, () => {
+    expect_refusal(each("", "--to now", "--to 1970-01-01", "--to 1970-01-01T00:25:00"), "--to")
+    expect_refusal("--to 1970-01-01T00:25:00Z --branch 3", "branch 3 has no settled file")
     expect_refusal("--to tip --branch=-1", "--branch")
   })
 }
 
 test "while a file can't be read, a plan needs both a branch and a time" with scenarios {
-  with_failover(() => {
-    main_host().edit_disk(disk => disk.denied = ["archive/log/1-4"])
-    for request in ["--to tip", "--to tip --branch 2", "--to 2026-03-01T10:06:00Z"] {
+  with_archive(two_branches(), age: a_year, () => {
+    main_host().edit_disk(disk => disk.denied = ["top/s1-4"])
+    for request in ["--to tip", "--to tip --branch 2", "--to 1970-01-01T00:16:00Z"] {
       expect_refusal(request, "can't be read")
     }
 
-    planned = run_plan("--to 2026-03-01T10:06:00Z --branch 2")
-    expect planned.exit_code == 0 and planned.stdout == listing("base/first log/1-1")
+    planned = run_plan("--to 1970-01-01T00:16:00Z --branch 2")
+    expect planned.exit_code == 0 and planned.stdout == listing("b1-1 s1-1")
   })
 }
 
 test "an archive with no settled file has no plan" with scenarios {
-  scenarios.run(main, autostart: false, () => {
-    write_file("archive/notes", "hello")
-    expect no_plan("--to {each("tip", "2026-03-01T10:15:00Z")}").contains("nothing can be restored")
+  with_archive([], () => {
+    write_file("top/notes", "hello")
+    expect no_plan("--to {each("tip", "1970-01-01T00:25:00Z")}").contains("nothing can be restored")
     expect_refusal("--to tip --branch 1", "branch 1 has no settled file")
-    main_host().edit_disk(disk => disk.denied = ["archive/notes"])
+    main_host().edit_disk(disk => disk.denied = ["top/notes"])
     expect_refusal("--to tip", "can't be read")
   })
 }
 
 test "a plan needs --null only if one of its own paths has a newline" with scenarios {
-  with_failover(() => {
-    write_segment("a\nb", "segment=1/2", "10:10", "10:20")
-    write_file("archive/empty", "")
-    expect run_plan("--to 2026-03-01T10:10:00Z").stdout == listing("base/first log/1-1")
-    expect_refusal("--to 2026-03-01T10:11:00Z", "--null")
-    expect run_plan("--to 2026-03-01T10:11:00Z -0").stdout.ends_with("1-1\0archive/a\nb\0")
+  with_archive(two_branches(), age: a_year, () => {
+    land(named("a\nb", segment(1, 2)))
+    write_file("top/empty", "")
+    expect run_plan("--to 1970-01-01T00:20:00Z").stdout == listing("b1-1 s1-1")
+    expect_refusal("--to 1970-01-01T00:21:00Z", "--null")
+    expect run_plan("--to 1970-01-01T00:21:00Z -0").stdout.ends_with("1-1\0top/a\nb\0")
   })
 }
 
 // Branch 1 has segments 1 to 5, and a backup at their start.
-fn with_one_branch(scene: fn()) {
-  scenarios.run(main, autostart: false, () => {
-    for n in 1..=5 {
-      write_segment("log/1-{n}", "segment=1/{n}", start_of(n), start_of(n + 1))
-    }
-
-    write_backup("base/first", "segment=1/1", start_of(1))
-    scene()
-  })
+fn one_branch() -> List<File> {
+  segments(1, [1, 2, 3, 4, 5]) + [with_times(backup(1, 1), 10, 10)]
 }
 
 test "a plan warns of an empty file that may be the real tip" with scenarios {
-  with_one_branch(() => {
-    write_file("archive/log/1-6", "")
+  with_archive(one_branch(), age: a_year, () => {
+    write_file("top/s1-6", "")
     expect run_plan("--to tip") == CommandResult {
-      stdout: listing("base/first log/1-1 log/1-2 log/1-3 log/1-4 log/1-5"),
-      stderr: "plan: branch 1, to 2026-03-01T11:00:00Z\nwarning: passed over log/1-6\n",
+      stdout: listing("b1-1 s1-1 s1-2 s1-3 s1-4 s1-5"),
+      stderr: "plan: branch 1, to 1970-01-01T01:00:00Z\nwarning: passed over s1-6\n",
     }
   })
 }
 
 test "a plan warns of a file that may be a failover's" with scenarios {
-  with_one_branch(() => {
-    write_file("archive/log/2-4", "HFB1 segment database=shop segment=2/4 par")
-    expect run_plan("--to 2026-03-01T10:45:00Z") == CommandResult {
-      stdout: listing("base/first log/1-1 log/1-2 log/1-3 log/1-4"),
-      stderr: "plan: branch 1, to 2026-03-01T10:45:00Z\nwarning: passed over log/2-4\n",
+  with_archive(one_branch(), age: a_year, () => {
+    write_file("top/s2-4", "HFB1 segment database=shop segment=2/4 par")
+    expect run_plan("--to 1970-01-01T00:45:00Z") == CommandResult {
+      stdout: listing("b1-1 s1-1 s1-2 s1-3 s1-4"),
+      stderr: "plan: branch 1, to 1970-01-01T00:45:00Z\nwarning: passed over s2-4\n",
     }
   })
 }
 
 test "the warning is given if there's no plan, too" with scenarios {
-  with_one_branch(() => {
-    write_file("archive/log/1-3", "")
+  with_archive(one_branch(), age: a_year, () => {
+    write_file("top/s1-3", "")
     expect no_plan("--to tip --branch 1")
-      .ends_with("\nmissing: segment 1/3\nwarning: passed over log/1-3\n")
+      .ends_with("\nmissing: segment 1/3\nwarning: passed over s1-3\n")
   })
 }
 
@@ -375,8 +371,8 @@ table Content | text: Str {
   junk        | "hello"
   bad_header  | "HFB1 segment database=shop color=red\n"
   foreign     | "HFB1 segment database=blog\n"
-  cut_short   | "HFB1 backup database=shop segment=1/2 at=2026-03-01T10:20:00Z size=4\n"
-  failover    | "HFB1 backup database=shop segment=2/3 parent=1/2 at=2026-03-01T10:30:00Z size=0\n"
+  cut_short   | "HFB1 backup database=shop segment=1/2 at=1970-01-01T00:20:00Z size=4\n"
+  failover    | "HFB1 backup database=shop segment=2/3 parent=1/2 at=1970-01-01T00:30:00Z size=0\n"
 }
 
 table Name | text: Str {
@@ -391,11 +387,11 @@ data Extra { name: Name, content: Content, is_busy: Bool }
 
 // Runs a command while the busy files keep changing, so that they never settle.
 fn run_beside(extras: [Extra], command: Str) -> HostProcess {
-  for extra in extras { write_file("archive/{extra.name.text}", extra.content.text) }
-  process = start_command("{command} archive --database shop --keep 3650d")
+  for extra in extras { write_file("top/{extra.name.text}", extra.content.text) }
+  process = start_command(command_line(command, keep: "3650d"))
   while process.wait_for_exit(1s) is none {
     for extra in extras.filter(each => each.is_busy) {
-      write_file("archive/{extra.name.text}", extra.content.text)
+      write_file("top/{extra.name.text}", extra.content.text)
     }
   }
 
@@ -412,12 +408,12 @@ fn warning_for(line: Str) -> Text? {
 table Asked     | text: Str                              | is_exact: Bool {
   tip           | "--to tip"                             | false
   tip_of_branch | "--to tip --branch 1"                  | false
-  time          | "--to 2026-03-01T10:35:00Z"            | false
-  too_early     | "--to 2026-03-01T09:00:00Z"            | false
+  time          | "--to 1970-01-01T00:35:00Z"            | false
+  too_early     | "--to 1969-12-31T23:00:00Z"            | false
   only_drills   | "--to tip --drill 1 --drill 2"         | false
   no_branch     | "--to tip --branch 7"                  | false
-  both          | "--to 2026-03-01T10:35:00Z --branch 1" | true
-  both_early    | "--to 2026-03-01T09:00:00Z --branch 1" | true
+  both          | "--to 1970-01-01T00:35:00Z --branch 1" | true
+  both_early    | "--to 1969-12-31T23:00:00Z --branch 1" | true
 }
 
 test "a plan warns of just what a report calls unsettled or ignored, unless it's exact or refuses" (
@@ -425,9 +421,12 @@ test "a plan warns of just what a report calls unsettled or ignored, unless it's
   asked: Asked,
   has_link: Bool,
 ) with scenarios {
-  with_one_branch(() => {
+  with_archive(one_branch(), age: a_year, () => {
     if has_link {
-      as_other_program(() => file_details.make_symlink("log", "archive/link"))
+      as_other_program(() => {
+        io.make_folders("top/log")
+        file_details.make_symlink("log", "top/link")
+      })
     }
 
     extras = Map.of(drawn, extra => (extra.name, extra)).values()
@@ -440,185 +439,158 @@ test "a plan warns of just what a report calls unsettled or ignored, unless it's
 }
 
 // The database runs on branch 1. Branch 2 is a drill that began after segment 1/2.
-fn with_drill(scene: fn()) {
-  scenarios.run(main, autostart: false, () => {
-    times = "10:00 10:10 10:20 10:30 10:40 10:50 11:00 11:10 11:20 11:30".words().list()
-    for n in 1..=9 {
-      write_segment("log/1-{n}", "segment=1/{n}", times[n - 1], times[n])
-    }
-
-    write_backup("base/first", "segment=1/1", "10:05")
-    write_backup("base/second", "segment=1/5", "10:45")
-    write_segment("log/2-3", "segment=2/3 parent=1/2", "10:20", "10:25")
-    write_segment("log/2-4", "segment=2/4 parent=1/2", "10:25", "10:30")
-    scenarios.move_clock(
-      (time.parse("2026-03-01T11:40:00Z") else panic("it's a time")) - Clock.now()
-    )
-    scene()
-  })
-}
-
-fn run_on_drill(command: Str, extra: Str) -> CommandResult {
-  run_command("{command} archive --database shop --keep 30m --settle 0s {extra}")
+fn rehearsed() -> List<File> {
+  segments(1, [1, 2, 3, 4, 5, 6, 7, 8, 9]) + [
+    backup(1, 1),
+    backup(1, 5),
+    with_times(segment(2, 3, place(1, 2)), 30, 35),
+    with_times(segment(2, 4, place(1, 2)), 35, 40),
+  ]
 }
 
 test "a drill is marked on the map, and isn't the current branch" with scenarios {
-  with_drill(() => {
-    expect run_on_drill("report", "").exit_code == 1
-    reported = run_on_drill("report", "--drill 2")
+  with_archive(rehearsed(), age: 10m, () => {
+    expect howfar_at_once("report").exit_code == 1
+    reported = howfar_at_once("report --drill 2")
     expect reported.exit_code == 0
-    expect short(reported.stdout.replace("2026-03-01T", "")).contains("""
+    expect short(reported.stdout).contains("""
       promise: kept
-      branch 1 (current): tip 1/9 at 11:30, safe back to 10:05 from base/first
-      branch 2 after 1/2 (drill): tip 2/4 at 10:30, safe back to 10:05 from base/first
-      recoverable: branch 1, 10:05 to 11:30
-      recoverable: branch 2, 10:20 to 10:30
+      branch 1 (current): tip 1/9 at 01:40, safe back to 00:15 from b1-1
+      branch 2 after 1/2 (drill): tip 2/4 at 00:40, safe back to 00:15 from b1-1
+      recoverable: branch 1, 00:15 to 01:40
+      recoverable: branch 2, 00:30 to 00:40
       """)
   })
 }
 
 test "a plan is for a drill only if --branch asks for it" with scenarios {
-  with_drill(() => {
-    expect run_on_drill("plan", "--drill 2 --to tip") == CommandResult {
-      stdout: listing("base/second log/1-5 log/1-6 log/1-7 log/1-8 log/1-9"),
-      stderr: "plan: branch 1, to 2026-03-01T11:30:00Z\n",
+  with_archive(rehearsed(), age: 10m, () => {
+    expect howfar_at_once("plan --drill 2 --to tip") == CommandResult {
+      stdout: listing("b1-5 s1-5 s1-6 s1-7 s1-8 s1-9"),
+      stderr: "plan: branch 1, to 1970-01-01T01:40:00Z\n",
     }
 
-    expect run_on_drill("plan", "--drill 2 --to tip --branch 2") == CommandResult {
-      stdout: listing("base/first log/1-1 log/1-2 log/2-3 log/2-4"),
-      stderr: "plan: branch 2, to 2026-03-01T10:30:00Z\nwarning: cleaning may remove 5 of these files\n",
+    expect howfar_at_once("plan --drill 2 --to tip --branch 2") == CommandResult {
+      stdout: listing("b1-1 s1-1 s1-2 s2-3 s2-4"),
+      stderr: "plan: branch 2, to 1970-01-01T00:40:00Z\nwarning: cleaning may remove 5 of these files\n",
     }
   })
 }
 
 test "a real failover after a drill needs no change to the options" with scenarios {
-  with_drill(() => {
-    write_segment("log/3-9", "segment=3/9 parent=1/8", "11:20", "11:26")
-    write_segment("log/3-10", "segment=3/10 parent=1/8", "11:26", "11:35")
-    expect run_on_drill("plan", "--drill 2 --drill 7 --to tip") == CommandResult {
-      stdout: listing("base/second log/1-5 log/1-6 log/1-7 log/1-8 log/3-9 log/3-10"),
-      stderr: "plan: branch 3, to 2026-03-01T11:35:00Z\n",
+  with_archive(rehearsed(), age: 10m, () => {
+    land(with_times(segment(3, 9, place(1, 8)), 90, 96))
+    land(with_times(segment(3, 10, place(1, 8)), 96, 105))
+    expect howfar_at_once("plan --drill 2 --drill 7 --to tip") == CommandResult {
+      stdout: listing("b1-5 s1-5 s1-6 s1-7 s1-8 s3-9 s3-10"),
+      stderr: "plan: branch 3, to 1970-01-01T01:45:00Z\n",
     }
   })
 }
 
 test "if every branch is a drill, the promise is broken and a plan needs --branch" with scenarios {
-  with_drill(() => {
+  with_archive(rehearsed(), age: 10m, () => {
     drills = "--drill 1 --drill 2"
-    reported = run_on_drill("report", drills)
+    reported = howfar_at_once("report {drills}")
     expect reported.exit_code == 1 and not reported.stdout.contains("(current)")
     expect reported.stdout.lines()[1] == "promise: BROKEN, every branch is a drill"
-    expect run_on_drill("plan", "{drills} --to tip") == CommandResult {
+    expect howfar_at_once("plan {drills} --to tip") == CommandResult {
       exit_code: 1,
       stderr: "howfar: every branch is a drill, so choose one with --branch\n",
     }
 
-    expect run_on_drill("plan", "{drills} --to tip --branch 1").exit_code == 0
-    main_host().edit_disk(disk => disk.denied = ["archive/log/1-4"])
+    expect howfar_at_once("plan {drills} --to tip --branch 1").exit_code == 0
+    main_host().edit_disk(disk => disk.denied = ["top/s1-4"])
     expect_refusal("{drills} --to tip", "can't be read")
   })
 }
 
-const old_files = "base/first log/1-1 log/1-2 log/1-3 log/1-4"
+const old_files = "b1-1 s1-1 s1-2 s1-3 s1-4"
 
 test "cleaning goes on past a drill, and lists the drill's files too" with scenarios {
-  with_drill(() => {
-    expect run_on_drill("unneeded", each("", "--drill 7", "--drill 1 --drill 2"))
+  with_archive(rehearsed(), age: 10m, () => {
+    expect howfar_at_once("unneeded {each("", "--drill 7", "--drill 1 --drill 2")}")
       == CommandResult {}
-    listed = CommandResult { stdout: listing("{old_files} log/2-3 log/2-4") }
-    expect run_on_drill("unneeded", "--drill 2") == listed
+    listed = CommandResult { stdout: listing("{old_files} s2-3 s2-4") }
+    expect howfar_at_once("unneeded --drill 2") == listed
 
     // This drill is in the period, and needs nothing that the database doesn't.
-    write_segment("log/3-8", "segment=3/8 parent=1/7", "11:10", "11:15")
-    expect run_on_drill("unneeded", "--drill 3 --drill 2") == listed
+    land(with_times(segment(3, 8, place(1, 7)), 80, 85))
+    expect howfar_at_once("unneeded --drill 3 --drill 2") == listed
   })
 }
 
 test "cleaning leaves a drill's moments in the period, however old its backup is" with scenarios {
-  with_drill(() => {
-    write_segment("log/2-5", "segment=2/5 parent=1/2", "10:30", "11:05")
-    expect run_on_drill("unneeded", "--drill 2")
-      == CommandResult { stdout: listing("log/1-3 log/1-4") }
-    for name in ["1-3", "1-4"] { remove_file("archive/log/{name}") }
-    expect run_on_drill("plan", "--drill 2 --branch 2 --to tip") == CommandResult {
-      stdout: listing("base/first log/1-1 log/1-2 log/2-3 log/2-4 log/2-5"),
-      stderr: "plan: branch 2, to 2026-03-01T11:05:00Z\n",
+  with_archive(rehearsed(), age: 10m, () => {
+    land(with_times(segment(2, 5, place(1, 2)), 40, 75))
+    expect howfar_at_once("unneeded --drill 2") == CommandResult { stdout: listing("s1-3 s1-4") }
+    for name in ["1-3", "1-4"] { remove_file("top/s{name}") }
+    expect howfar_at_once("plan --drill 2 --branch 2 --to tip") == CommandResult {
+      stdout: listing("b1-1 s1-1 s1-2 s2-3 s2-4 s2-5"),
+      stderr: "plan: branch 2, to 1970-01-01T01:15:00Z\n",
     }
 
-    write_segment("log/1-10", "segment=1/10", "11:30", "11:40")
-    expect run_on_drill("unneeded", "--drill 2").stdout
-      == listing("base/first log/1-1 log/1-2 log/2-3 log/2-4 log/2-5")
+    land(segment(1, 10))
+    expect howfar_at_once("unneeded --drill 2").stdout == listing("b1-1 s1-1 s1-2 s2-3 s2-4 s2-5")
   })
 }
 
 test "each command refuses a bad drill number" with scenarios {
-  with_drill(() => {
+  with_archive(rehearsed(), age: 10m, () => {
     command = each("watch", "report", "unneeded", "plan --to tip")
     for number in ["two", "-1", "2,3", "1/2", "", "99999999999999999999"] {
-      refused = run_on_drill(command, "--drill 2 --drill={number}")
+      refused = howfar_at_once("{command} --drill 2 --drill={number}")
       expect refused.exit_code == 2 and refused.stdout == "" and refused.stderr.contains("--drill")
     }
   })
 }
 
-// The start of segment `number`, where 0 starts at 10:00 and each lasts ten minutes.
-fn start_of(number: Int) -> Text { "{10 + number / 6}:{number % 6}0" }
-
-// Branch 2 began after 1/7, and has lost 2/8. An earlier promotion also took the number 2, and left
-// a segment with this body.
-fn with_leftover(body: Str, scene: fn()) {
-  scenarios.run(main, autostart: false, () => {
-    for n in 5..=7 {
-      write_segment("log/1-{n}", "segment=1/{n}", start_of(n), start_of(n + 1))
-    }
-
-    for n in 9..=13 {
-      write_segment("log/2-{n}", "segment=2/{n} parent=1/7", start_of(n), start_of(n + 1))
-    }
-
-    write_backup("base/first", "segment=1/5", start_of(5))
-    write_backup("base/last", "segment=2/13 parent=1/7", start_of(13))
-    write_segment("log/2-3", "segment=2/3 parent=1/2", start_of(3), start_of(4), body)
-    scene()
-  })
+// Branch 2 began after 1/7, and has lost 2/8.
+fn behind_gap() -> List<File> {
+  fork = place(1, 7)
+  backups = [with_times(backup(1, 5), 50, 50), with_times(backup(2, 13, fork), 130, 130)]
+  segments(1, [5, 6, 7]) + segments(2, [9, 10, 11, 12, 13], fork) + backups
 }
+
+// An earlier promotion also took the number 2, and left this.
+fn leftover() -> File { segment(2, 3, place(1, 2)) }
 
 fn lines_about(word: Str, text: Str) -> Text {
   text.lines().filter(line => line.starts_with("{word}: ")).join("; ")
 }
 
 test "what lies behind a gap stays, though another promotion took the same number" with scenarios {
-  with_leftover("bo", () => {
-    expect run_on_drill("unneeded", "") == CommandResult {}
-    expect lines_about("missing", run_on_drill("report", "").stdout) == "missing: segment 2/8"
-    remove_file("archive/log/2-9")
-    expect run_on_drill("unneeded", "") == CommandResult {}
+  with_archive(behind_gap() + [damaged(leftover(), size: 2)], age: a_year, () => {
+    expect howfar_at_once("unneeded") == CommandResult {}
+    expect lines_about("missing", howfar_at_once("report").stdout) == "missing: segment 2/8"
+    remove_file("top/s2-9")
+    expect howfar_at_once("unneeded") == CommandResult {}
   })
 }
 
 test "so it does if the other promotion's segment is whole" with scenarios {
-  with_leftover("body", () => {
-    expect run_on_drill("unneeded", "") == CommandResult { stdout: listing("log/2-3") }
-    expect lines_about("missing", run_on_drill("report", "").stdout) == "missing: segment 2/8"
+  with_archive(behind_gap() + [leftover()], age: a_year, () => {
+    expect howfar_at_once("unneeded") == CommandResult { stdout: listing("s2-3") }
+    expect lines_about("missing", howfar_at_once("report").stdout) == "missing: segment 2/8"
   })
 }
 
 test "another promotion's file doesn't keep what the period can do without" with scenarios {
-  with_leftover("bo", () => {
-    write_segment("log/1-4", "segment=1/4", start_of(4), start_of(5))
-    write_backup("base/early", "segment=1/4", start_of(4))
-    expect run_on_drill("unneeded", "") == CommandResult { stdout: listing("base/early log/1-4") }
+  with_archive(behind_gap() + [damaged(leftover(), size: 2)], age: a_year, () => {
+    land(segment(1, 4))
+    land(with_times(backup(1, 4), 40, 40))
+    expect howfar_at_once("unneeded") == CommandResult { stdout: listing("b1-4 s1-4") }
 
-    for name in ["base/early", "log/1-4"] { remove_file("archive/{name}") }
-    write_backup("base/middle", "segment=2/10 parent=1/7", start_of(10))
-    expect run_on_drill("unneeded", "")
-      == CommandResult { stdout: listing("base/first log/1-5 log/1-6 log/1-7 log/2-9") }
+    for name in ["b1-4", "s1-4"] { remove_file("top/{name}") }
+    land(with_times(backup(2, 10, place(1, 7)), 100, 100))
+    expect howfar_at_once("unneeded")
+      == CommandResult { stdout: listing("b1-5 s1-5 s1-6 s1-7 s2-9") }
   })
 }
 
 // Starts a watcher, and waits for its first report.
 fn start_watching(extra: Str = "") -> HostProcess {
-  process = start_command("watch top --map map {options} {extra}")
+  process = start_command(command_line("watch --map map {extra}"))
   expect becomes_true(5s, () => process.stdout().contains("promise: "))
   process
 }
@@ -634,7 +606,7 @@ fn news_after(process: HostProcess, change: fn()) -> Text {
 fn saved_map() -> Text { read_file("map") else panic("there's no map") }
 
 test "the watcher reports a loss, names the segment, and reports its return" with scenarios {
-  with_archive(() => {
+  with_archive(after_failover(), () => {
     process = start_watching()
     expect saved_map() == process.stdout()
     expect news_after(process, () => remove_file("top/s2-4")) == """
@@ -654,7 +626,7 @@ test "the watcher reports a loss, names the segment, and reports its return" wit
 }
 
 test "the watcher doesn't take a drill for a failover, but follows a real one" with scenarios {
-  with_archive(() => {
+  with_archive(after_failover(), () => {
     process = start_watching("--drill 3")
     expect news_after(process, () => land(segment(3, 4, place(1, 3)))) == """
       gained: branch 3, 00:40 to 00:50
@@ -667,7 +639,7 @@ test "the watcher doesn't take a drill for a failover, but follows a real one" w
 }
 
 test "a replaced file leaves the map until it settles, but raises no alarm" with scenarios {
-  with_archive(() => {
+  with_archive(after_failover(), () => {
     process = start_watching()
     printed = news_after(process, () => {
       land(segment(1, 3))
@@ -680,7 +652,7 @@ test "a replaced file leaves the map until it settles, but raises no alarm" with
 }
 
 test "replacing the file beyond a gap gives no all-clear" with scenarios {
-  with_archive(() => {
+  with_archive(after_failover(), () => {
     remove_file("top/s2-4")
     process = start_watching()
     expect news_after(process, () => land(segment(2, 5, place(1, 3)))) == ""
@@ -689,8 +661,8 @@ test "replacing the file beyond a gap gives no all-clear" with scenarios {
 
 test "whichever file has gone, replacing another is neither an alarm nor an all-clear"
     with scenarios {
-  with_archive(() => {
-    var files = archive_files()
+  with_archive(after_failover(), () => {
+    var files = after_failover()
     remove_file("top/{files.remove(each(0..9)).name}")
     process = start_watching()
     printed = news_after(process, () => land(files[each(0..8)]))
@@ -699,7 +671,7 @@ test "whichever file has gone, replacing another is neither an alarm nor an all-
 }
 
 test "an unneeded file that's overwritten with a needed one is taken off the list" with scenarios {
-  with_archive(() => {
+  with_archive(after_failover(), () => {
     process = start_watching()
     expect process.stdout().contains("\nunneeded: s1-0\n")
     printed = news_after(process, () => {
@@ -721,7 +693,7 @@ fn keep_busy(tenths: Int) {
 }
 
 test "a busy folder doesn't put off bad news" with scenarios {
-  with_archive(() => {
+  with_archive(after_failover(), () => {
     process = start_watching()
     remove_file("top/s2-4")
     keep_busy(35)
@@ -743,10 +715,10 @@ fn land_quickly(numbers: [Size], pause: Duration) {
 }
 
 test "healthy segments aren't called missing while one lands each second" with scenarios {
-  with_archive(() => {
+  with_archive(after_failover(), () => {
     process = start_watching()
     land_quickly(archive.indexes(6, 20), 1s)
-    reporter = start_command("report top {options}")
+    reporter = start_command(command_line("report"))
     land_quickly(archive.indexes(20, 25), 1s)
     expect reporter.exit_code() == 0 and reporter.stdout().contains("\nunsettled: ")
     expect lines_about("missing", process.stdout() + reporter.stdout()) == ""
@@ -754,7 +726,7 @@ test "healthy segments aren't called missing while one lands each second" with s
 }
 
 test "however fast segments land, the watcher's map and news name just a real gap" with scenarios {
-  with_archive(() => {
+  with_archive(after_failover(), () => {
     process = start_watching("--rescan 3s")
     pause = each(70ms, 700ms, 3s)
     count = Size(8000 / pause.ms())
@@ -771,7 +743,7 @@ test "however fast segments land, the watcher's map and news name just a real ga
 }
 
 test "a folder that's moved out takes its segments with it" with scenarios {
-  with_archive(() => {
+  with_archive(after_failover(), () => {
     write_file("top/late/s", contents(segment(2, 6, place(1, 3))))
     process = start_watching()
     printed = news_after(process, () => as_other_program(() => io.rename("top/late", "late")))
@@ -780,7 +752,7 @@ test "a folder that's moved out takes its segments with it" with scenarios {
 }
 
 test "a watcher whose reader has gone takes its map with it" with scenarios {
-  with_archive(() => {
+  with_archive(after_failover(), () => {
     process = start_watching()
     process.close_output()
     remove_file("top/s2-4")
@@ -789,7 +761,7 @@ test "a watcher whose reader has gone takes its map with it" with scenarios {
 }
 
 test "the promise breaks as time passes with no new segment" with scenarios {
-  with_archive(() => {
+  with_archive(after_failover(), () => {
     process = start_watching("--max-lag 3m --rescan 1m")
     expect news_after(process, () => scenarios.wait(4m))
       == "promise: BROKEN, the current tip is too old"
@@ -797,7 +769,7 @@ test "the promise breaks as time passes with no new segment" with scenarios {
 }
 
 test "a stall is told when --max-lag runs out, and not at the next rescan" with scenarios {
-  with_archive(() => {
+  with_archive(after_failover(), () => {
     process = start_watching("--max-lag 30s")
     expect news_after(process, () => scenarios.wait(30s))
       == "promise: BROKEN, the current tip is too old"
@@ -805,7 +777,7 @@ test "a stall is told when --max-lag runs out, and not at the next rescan" with 
 }
 
 test "as time alone goes by, the map's verdict keeps up with a fresh look's" with scenarios {
-  with_archive(() => {
+  with_archive(after_failover(), () => {
     // The tip starts out in the future, then its chain is too short, and in the end it's too old.
     scenarios.move_clock(-8m)
     limits = "--database shop --keep 43m --max-lag 5m"
@@ -826,7 +798,7 @@ test "as time alone goes by, the map's verdict keeps up with a fresh look's" wit
 }
 
 test "a segment that Linux doesn't report is looked for before a stall is told" with scenarios {
-  with_archive(() => {
+  with_archive(after_failover(), () => {
     process = start_watching("--max-lag 1m")
     next = contents(with_times(segment(2, 6, place(1, 3)), 60, 61))
     main_host().edit_disk(disk => { disk.files["top/s2-6"] = copy next.bytes })
@@ -835,7 +807,7 @@ test "a segment that Linux doesn't report is looked for before a stall is told" 
 }
 
 test "a watcher that's stopped takes its map with it" with scenarios {
-  with_archive(() => {
+  with_archive(after_failover(), () => {
     process = start_watching()
     process.signal(:term)
     expect process.wait_for_exit(1s) == 143 and process.stderr() == "" and read_file("map") is none
@@ -843,18 +815,18 @@ test "a watcher that's stopped takes its map with it" with scenarios {
 }
 
 test "a watcher refuses a missing archive, or a map that would do harm" with scenarios {
-  with_archive(() => {
-    expect run_command("watch nowhere {options}").exit_code == 2
-    expect run_command("watch top --map top/b1-3 {options}").exit_code == 2
-    expect run_command("watch top --map /dev/null {options}").exit_code == 2
+  with_archive(after_failover(), () => {
+    expect run_command("watch nowhere --database shop --keep 20m").exit_code == 2
+    expect howfar("watch --map top/b1-3").exit_code == 2
+    expect howfar("watch --map /dev/null").exit_code == 2
     expect read_file("top/b1-3") == contents(backup(1, 3))
   })
 }
 
 test "a link that takes the map's place doesn't lead the watcher into the archive" with scenarios {
-  with_archive(() => {
+  with_archive(after_failover(), () => {
     as_other_program(() => io.make_folders("out"))
-    process = start_command("watch top --map out/b1-3 {options}")
+    process = start_command(command_line("watch --map out/b1-3"))
     expect becomes_true(5s, () => process.stdout().contains("promise: "))
     is_folder = each(false, true)
     as_other_program(() => {
@@ -871,7 +843,7 @@ test "a link that takes the map's place doesn't lead the watcher into the archiv
 }
 
 test "the map is kept up while the archive's path leads nowhere" with scenarios {
-  with_archive(() => {
+  with_archive(after_failover(), () => {
     process = start_watching()
     _ = news_after(process, () => as_other_program(() => {
       io.rename("top", "away")
@@ -893,7 +865,7 @@ fn as_other_program(action: fn() fails io.Error) {
 }
 
 test "the watcher outlives its archive, and picks up another in its place" with scenarios {
-  with_archive(() => {
+  with_archive(after_failover(), () => {
     process = start_watching()
     gone = news_after(process, () => as_other_program(() => io.rename("top", "away")))
     expect gone.starts_with("lost: branch 1, 00:15 to 00:50\nlost: branch 2, 00:40 to 01:00\n")
@@ -905,7 +877,7 @@ test "the watcher outlives its archive, and picks up another in its place" with 
 }
 
 test "a change that Linux doesn't report is found by the rescan" with scenarios {
-  with_archive(() => {
+  with_archive(after_failover(), () => {
     process = start_watching("--rescan 1m")
     main_host().edit_disk(disk => { _ = disk.files.swap_remove("top/s2-4") })
     expect news_after(process, () => scenarios.wait(1m)).contains("missing: segment 2/4")
@@ -913,7 +885,7 @@ test "a change that Linux doesn't report is found by the rescan" with scenarios 
 }
 
 test "folder events don't put off renewing the watch" with scenarios {
-  with_archive(() => {
+  with_archive(after_failover(), () => {
     as_other_program(() => for count in 0..8 { io.make_folders("top/{count}") })
     process = start_watching("--rescan 1m")
 
@@ -928,7 +900,7 @@ test "folder events don't put off renewing the watch" with scenarios {
 }
 
 test "with no watches left, the watcher falls back on scanning" with scenarios {
-  with_archive(() => {
+  with_archive(after_failover(), () => {
     process = start_watching()
     main_host().edit_disk(disk => disk.max_watches = 1)
     write_file("top/new/s", contents(segment(2, 6, place(1, 3))))
@@ -942,7 +914,7 @@ test "with no watches left, the watcher falls back on scanning" with scenarios {
 fn fill_disk() { main_host().edit_disk(disk => disk.free_bytes = -10_000) }
 
 test "a full disk costs the map, and not the warnings" with scenarios {
-  with_archive(() => {
+  with_archive(after_failover(), () => {
     process = start_watching()
     printed = news_after(process, () => {
       remove_file("top/s2-4")
@@ -956,13 +928,13 @@ test "a full disk costs the map, and not the warnings" with scenarios {
 // Starts a watcher whose map is in a folder of its own.
 fn start_watching_into_folder() -> HostProcess {
   as_other_program(() => io.make_folders("out"))
-  process = start_command("watch top --map out/map {options}")
+  process = start_command(command_line("watch --map out/map"))
   expect becomes_true(5s, () => process.stdout().contains("promise: "))
   process
 }
 
 test "a loss gets onto the map once its folder can be written again" with scenarios {
-  with_archive(() => {
+  with_archive(after_failover(), () => {
     process = start_watching_into_folder()
     as_other_program(() => file_details.chmod("out", 0o555))
     remove_file("top/s2-4")
@@ -1002,7 +974,7 @@ fn clear(obstacle: Obstacle) {
 
 test "whatever kept the map from being saved, and however long, it's right ten seconds later"
     with scenarios {
-  with_archive(() => {
+  with_archive(after_failover(), () => {
     process = start_watching_into_folder()
     obstacle = each(Obstacle.all)
     obstruct(obstacle)
@@ -1075,7 +1047,7 @@ test "whatever two programs do at once, the map ends up as a fresh look's" (
   first: List<Action>,
   second: List<Action>,
 ) with scenarios {
-  with_archive(() => {
+  with_archive(after_failover(), () => {
     process = start_watching()
     main_host().run_function(() => {
       _ = tasks.all(() => perform_all(first), () => perform_all(second))

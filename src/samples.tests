@@ -42,6 +42,11 @@ pub fn with_times(file: File, from: Int, to: Int) -> File {
   File { ..file, header: Header { ..file.header, from: minute(from), to: minute(to) } }
 }
 
+pub fn named(name: Str, file: File) -> File { File { ..file, name } }
+
+// Its body has been cut short, to this many bytes.
+pub fn damaged(file: File, size: Size = 0) -> File { File { ..file, flaw: :wrong_size(size) } }
+
 pub fn as_findings(files: [File]) -> List<Finding> { files.map(file => Finding.file(file)) }
 
 pub fn history_of(files: [File], branch: Int) -> History {
@@ -59,7 +64,8 @@ pub fn contents(file: File) -> Text {
   header = file.header
   parent = if header.parent is some(fork) { " parent={fork}" } else { "" }
   times = if file.is_backup() { "at={header.to}" } else { "from={header.from} to={header.to}" }
-  "HFB1 {header.kind.name} database=shop segment={header.place}{parent} {times} size=4\nbody"
+  body = if file.flaw is some(:wrong_size(size)) { "body"[..size] } else { "body" }
+  "HFB1 {header.kind.name} database=shop segment={header.place}{parent} {times} size=4\n{body}"
 }
 
 // The times all fall on the first day of 1970, which is left out.
