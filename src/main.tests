@@ -45,9 +45,9 @@ fn howfar_at_once(command: Str, keep: Str = "30m") -> CommandResult {
   howfar("{command} --settle 0s", keep)
 }
 
-fn report_without_time() -> Text {
-  short(howfar("report").stdout.cut('\n').1 else panic("it printed no line"))
-}
+fn without_time(text: Str) -> Text { short(text.cut('\n').1 else panic("it has no line")) }
+
+fn report_without_time() -> Text { without_time(howfar("report").stdout) }
 
 test "a report has the verdict, each branch's chain, the map and the unneeded files"
     with scenarios {
@@ -588,9 +588,10 @@ test "another promotion's file doesn't keep what the period can do without" with
   })
 }
 
-// Starts a watcher, and waits for its first report.
-fn start_watching(extra: Str = "") -> HostProcess {
-  process = start_command(command_line("watch --map map {extra}"))
+// Starts a watcher, and waits for its first report. Its map is in out/, where nothing else is.
+fn start_watching(options: Str = "", keep: Str = "20m", map: Str = "map") -> HostProcess {
+  as_other_program(() => io.make_folders("out"))
+  process = start_command(command_line("watch --map out/{map} {options}", keep))
   expect becomes_true(5s, () => process.stdout().contains("promise: "))
   process
 }
@@ -603,7 +604,7 @@ fn news_after(process: HostProcess, change: fn()) -> Text {
   short(process.stdout()[start..].lines().filter(line => not line.starts_with("as of")).join("\n"))
 }
 
-fn saved_map() -> Text { read_file("map") else panic("there's no map") }
+fn saved_map() -> Text { read_file("out/map") else panic("there's no map") }
 
 test "the watcher reports a loss, names the segment, and reports its return" with scenarios {
   with_archive(after_failover(), () => {
@@ -756,7 +757,7 @@ test "a watcher whose reader has gone takes its map with it" with scenarios {
     process = start_watching()
     process.close_output()
     remove_file("top/s2-4")
-    expect process.wait_for_exit(10s) == 2 and read_file("map") is none
+    expect process.wait_for_exit(10s) == 2 and read_file("out/map") is none
   })
 }
 
@@ -780,12 +781,11 @@ test "as time alone goes by, the map's verdict keeps up with a fresh look's" wit
   with_archive(after_failover(), () => {
     // The tip starts out in the future, then its chain is too short, and in the end it's too old.
     scenarios.move_clock(-8m)
-    limits = "--database shop --keep 43m --max-lag 5m"
-    process = start_command("watch top --map map --rescan 1h {limits}")
+    process = start_watching("--rescan 1h --max-lag 5m", keep: "43m")
     var verdicts = List<Text>()
     scenarios.wait(30s)
     for _ in 0..15 {
-      verdict = run_command("report top {limits}").stdout.lines()[1]
+      verdict = howfar("report --max-lag 5m", keep: "43m").stdout.lines()[1]
       expect saved_map().lines()[1] == verdict
       verdicts.push_unique(verdict)
       scenarios.wait(1m)
@@ -810,7 +810,9 @@ test "a watcher that's stopped takes its map with it" with scenarios {
   with_archive(after_failover(), () => {
     process = start_watching()
     process.signal(:term)
-    expect process.wait_for_exit(1s) == 143 and process.stderr() == "" and read_file("map") is none
+    expect process.wait_for_exit(1s) == 143
+      and process.stderr() == ""
+      and read_file("out/map") is none
   })
 }
 
@@ -825,9 +827,7 @@ test "a watcher refuses a missing archive, or a map that would do harm" with sce
 
 test "a link that takes the map's place doesn't lead the watcher into the archive" with scenarios {
   with_archive(after_failover(), () => {
-    as_other_program(() => io.make_folders("out"))
-    process = start_command(command_line("watch --map out/b1-3"))
-    expect becomes_true(5s, () => process.stdout().contains("promise: "))
+    process = start_watching(map: "b1-3")
     is_folder = each(false, true)
     as_other_program(() => {
       link: Path = if is_folder { "out" } else { "out/b1-3" }
@@ -854,10 +854,8 @@ test "the map is kept up while the archive's path leads nowhere" with scenarios 
   })
 }
 
-// The saved map without its time, and what a fresh look gives.
-fn expect_map_is_fresh() {
-  expect short(saved_map().cut('\n').1 else panic("the map is empty")) == report_without_time()
-}
+// Apart from its time, the saved map is what a fresh look gives.
+fn expect_map_is_fresh() { expect without_time(saved_map()) == report_without_time() }
 
 // Does something to the files, as another program on the machine would.
 fn as_other_program(action: fn() fails io.Error) {
@@ -921,21 +919,13 @@ test "a full disk costs the map, and not the warnings" with scenarios {
       fill_disk()
     })
 
-    expect printed.contains("missing: segment 2/4") and read_file("map") is none
+    expect printed.contains("missing: segment 2/4") and read_file("out/map") is none
   })
-}
-
-// Starts a watcher whose map is in a folder of its own.
-fn start_watching_into_folder() -> HostProcess {
-  as_other_program(() => io.make_folders("out"))
-  process = start_command(command_line("watch --map out/map"))
-  expect becomes_true(5s, () => process.stdout().contains("promise: "))
-  process
 }
 
 test "a loss gets onto the map once its folder can be written again" with scenarios {
   with_archive(after_failover(), () => {
-    process = start_watching_into_folder()
+    process = start_watching()
     as_other_program(() => file_details.chmod("out", 0o555))
     remove_file("top/s2-4")
     scenarios.wait(6s)
@@ -975,15 +965,14 @@ fn clear(obstacle: Obstacle) {
 test "whatever kept the map from being saved, and however long, it's right ten seconds later"
     with scenarios {
   with_archive(after_failover(), () => {
-    process = start_watching_into_folder()
+    process = start_watching()
     obstacle = each(Obstacle.all)
     obstruct(obstacle)
     remove_file("top/s2-4")
     scenarios.wait(each(1s, 6s, 100s))
     clear(obstacle)
     scenarios.wait(10s)
-    map = read_file("out/map") else panic("there's no map")
-    expect short(map.cut('\n').1 else panic("the map is empty")) == report_without_time()
+    expect_map_is_fresh()
 
     // The log isn't filled by the attempts in between.
     expect process.stderr().count("can't save the map") == 1 and process.stderr().lines().size <= 2
