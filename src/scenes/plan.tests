@@ -128,6 +128,14 @@ test "a plan doesn't settle for less than a damaged tip" with scenarios {
   })
 }
 
+test "a plan uses neither of two segments that contradict each other" with scenarios {
+  files = segments(1, [1, 2, 3, 4, 5, 6, 7, 8]) + [backup(1, 1), backup(1, 4)]
+  with_archive(files, age: a_year, () => {
+    land(named("other/s1-6", with_times(segment(1, 6), 60, 69)))
+    expect no_plan("--to tip", keep: "30m").ends_with("\nmissing: segment 1/6\n")
+  })
+}
+
 test "a plan is refused for a bad moment, or a branch with no settled file" with scenarios {
   with_archive(two_branches(), age: a_year, () => {
     expect_plan_refused(each("", "--to now", "--to 1970-01-01", "--to 1970-01-01T00:25:00"), "--to")

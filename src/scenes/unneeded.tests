@@ -1,7 +1,7 @@
 // What `unneeded` lists, and when it refuses.
 import server/scenarios { CommandResult, main_host, remove_file, run_command, write_file }
 import ../archive { File }
-import ../samples { backup, contents, damaged, place, segment, segments, with_times }
+import ../samples { backup, contents, damaged, named, place, segment, segments, with_times }
 import ./machine {
   a_year, after_failover, howfar, howfar_at_once, land, lines_about, listing, report_without_time,
   with_archive,
@@ -32,6 +32,49 @@ test "nothing is unneeded while a file can't be read" with scenarios {
     refused = howfar("unneeded")
     expect refused.exit_code == 2 and refused.stdout == ""
     expect report_without_time().ends_with("unreadable: s1-4: access is denied\n")
+  })
+}
+
+// With a period of 30 minutes, the second backup is the one to keep.
+fn eight_segments() -> List<File> {
+  segments(1, [1, 2, 3, 4, 5, 6, 7, 8]) + [backup(1, 1), backup(1, 4)]
+}
+
+test "each copy of the backup that the period needs stays" with scenarios {
+  with_archive(eight_segments() + [named("spare/b1-4", backup(1, 4))], age: a_year, () => {
+    expect howfar_at_once("unneeded --null")
+      == CommandResult { stdout: "top/b1-1\0top/s1-1\0top/s1-2\0top/s1-3\0" }
+  })
+}
+
+test "an old file isn't listed if it's damaged, hidden or not this database's" with scenarios {
+  with_archive(eight_segments(), age: a_year, () => {
+    land(damaged(segment(1, 2), size: 2))
+    land(named("log/.1-1.part", segment(1, 1)))
+    write_file("top/blog/1-1", contents(segment(1, 1)).replace("shop", "blog"))
+    write_file("top/notes", "hello\n")
+    expect howfar_at_once("unneeded") == CommandResult { stdout: listing("b1-1 s1-1 s1-3") }
+  })
+}
+
+test "an old copy with a newline in its name stops the whole listing" with scenarios {
+  with_archive(eight_segments() + [named("old\ncopy", segment(1, 2))], age: a_year, () => {
+    expect howfar_at_once("unneeded") == CommandResult {
+      exit_code: 2,
+      stderr: "howfar: a path has a newline in it, so use --null\n",
+    }
+  })
+}
+
+test "cleaning keeps more while a branch point is missing" with scenarios {
+  first = segments(1, [1, 2, 3, 4]) + [backup(1, 1), backup(1, 3)]
+  second = [backup(2, 5, place(1, 4)), segment(2, 5, place(1, 4))]
+  third = segments(3, [7, 8, 9, 10], place(2, 6)) + [backup(3, 10, place(2, 6))]
+  with_archive(first + second + third, age: a_year, () => {
+    expect howfar_at_once("unneeded") == CommandResult { stdout: listing("b1-1 s1-1 s1-2") }
+    land(segment(2, 6, place(1, 4)))
+    expect howfar_at_once("unneeded")
+      == CommandResult { stdout: listing("b1-1 s1-1 s1-2 b1-3 s1-3 s1-4") }
   })
 }
 

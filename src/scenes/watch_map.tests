@@ -2,10 +2,10 @@
 import file_details
 import io
 import server/scenarios { becomes_true, main_host, read_file, remove_file, run_command }
-import ../samples { backup, contents }
+import ../samples { backup, contents, segment }
 import ./machine {
-  after_failover, as_other_program, expect_map_is_fresh, howfar, news_after, saved_map,
-  start_watching, with_archive,
+  a_year, after_failover, as_other_program, expect_map_is_fresh, howfar, howfar_at_once, news_after,
+  saved_map, start_watching, with_archive,
 }
 
 test "a watcher whose reader has gone takes its map with it" with scenarios {
@@ -33,6 +33,16 @@ test "a watcher refuses a missing archive, or a map that would do harm" with sce
     expect howfar("watch --map top/b1-3").exit_code == 2
     expect howfar("watch --map /dev/null").exit_code == 2
     expect read_file("top/b1-3") == contents(backup(1, 3))
+  })
+}
+
+test "a watcher that can't save its first map exits with 2, and leaves none" with scenarios {
+  with_archive([segment(1, 1), backup(1, 1)], age: a_year, () => {
+    (map, reason) =
+      each(("top/map", "the map can't be inside the archive"), ("nowhere/map", "nowhere"))
+    refused = howfar_at_once("watch --map {map}")
+    expect refused.exit_code == 2 and refused.stdout == "" and refused.stderr.contains(reason)
+    expect read_file(map) is none
   })
 }
 
