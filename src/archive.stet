@@ -23,6 +23,20 @@ pub fn File.is_rival_of(self, other: File) -> Bool {
   @place().branch == other.place().branch and @header.parent != other.header.parent
 }
 
+// Whether it's earlier on the same branch as `later`, or no later than where that began.
+pub fn File.comes_before(self, later: File) -> Bool {
+  place = @place()
+  if place.branch == later.place().branch { return place.number < later.place().number }
+  later.header.parent is some(fork) and place.branch <= fork.branch and place.number <= fork.number
+}
+
+// Returns the file with the highest number on each branch.
+pub fn newest_by_branch(take files: List<File>) -> List<File> {
+  files.sort_by(file => (file.place().branch, -file.place().number))
+  files.dedup_by(file => file.place().branch)
+  files
+}
+
 pub type Archive { pub readonly files: List<File> }
   // So every file comes after those that a restore applies before it.
   claim every later in 0..@files.size {

@@ -1,6 +1,9 @@
-import system { Disks, FakeDisk }
+import file_details
+import system { Disks, FakeDisk, FileTime }
 import tasks
 import ./archive { File }
+import ./findings { Stray }
+import ./header
 import ./samples { contents, segment }
 
 with Fs, Disk, Disks, FileInfo, FileControl = FakeDisk.new()

@@ -6,10 +6,11 @@ import cli
 import io
 import sockets
 import system
-import ./catalog { Catalog, Source }
+import ./catalog { Catalog }
 import ./header { Number }
 import ./history { History }
 import ./planning { Goal }
+import ./reader { Source }
 import ./report
 import ./survey { Period, Promise, Survey }
 import ./tips

@@ -4,8 +4,9 @@ import io
 import system
 import tasks
 import unix
-import ./catalog { Catalog, Source }
+import ./catalog { Catalog }
 import ./news
+import ./reader { Source }
 import ./report
 import ./survey { Promise, Survey }
 
