@@ -9,6 +9,7 @@ import system
 import ./catalog { Catalog }
 import ./header { Number }
 import ./history { History }
+import ./map_file
 import ./planning { Goal }
 import ./reader { Source }
 import ./report
@@ -20,10 +21,10 @@ import ./watcher
 // check it first.
 claim never uses files except [files.read, io.save, io.remove]
 claim never uses programs
-claim never uses io.save except [watcher.save_map]
-claim never uses io.remove except [watcher.remove_map]
-claim never uses watcher.save_map except [watcher.run]
-claim never uses watcher.remove_map except [watcher.run]
+claim never uses io.save except [map_file.save]
+claim never uses io.remove except [map_file.remove]
+claim never uses map_file.save except [watcher.run]
+claim never uses map_file.remove except [watcher.run]
 
 // Maps the moments that a folder of database backups and change segments can restore.
 data Options {
@@ -268,7 +269,7 @@ fn print_plan(found: Survey, line: History, chain: [Size], top: Str, request: Re
 
 fn watch(source: Source, promise: Promise, watching: Watching) -> u8 {
   map = watching.map?.path()
-  if map is some(path) { watcher.check_map(path, source.top) }
+  if map is some(path) { map_file.check_map(path, source.top) }
 
   options = watcher.Options { source, promise, map, rescan: watching.rescan }
   (_, received) = sockets.until_signal([:int, :term, :hup], 5s, () => watcher.run(options))

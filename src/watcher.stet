@@ -5,6 +5,7 @@ import system
 import tasks
 import unix
 import ./catalog { Catalog }
+import ./map_file { MapFile }
 import ./news
 import ./reader { Source }
 import ./report
@@ -22,7 +23,7 @@ const clock_interval = 1s
 // How long a print may wait for its reader before the map is taken away.
 const max_print_wait = 5s
 
-// How often to try again while the archive can't be watched, or the map can't be written.
+// How often to try again while the archive can't be watched.
 const retry_interval = 5s
 
 type Watcher {
@@ -31,13 +32,14 @@ type Watcher {
   // This is none while the archive can't be watched.
   tree: TreeWatch?,
   rescan_at: MonotonicTime,
+  // Whether a stuck print has held up the watching since the last look.
+  is_behind: Bool = false,
   latest: Survey,
+  map: MapFile,
   // The survey that the output has described so far.
   told: Survey,
   // If news is being held back, this is when it has to be told.
   tell_at: MonotonicTime? = none,
-  // If the map couldn't be saved, this is when to try again.
-  save_at: MonotonicTime? = none,
 }
 
 // How much has to be looked at. Each case includes those before it.
@@ -45,31 +47,38 @@ type Scope = touched_files | whole_tree | new_watch
 
 // Watches until the task is canceled. Fails if it can't start, or can't print.
 pub fn run(options: Options) {
-  claim before save_map(given, _) { given == options }
-  claim before remove_map(given, _) { given == options }
+  claim before map_file.save(given, _) {
+    given.path == options.map and given.top == options.source.top
+  }
+
+  claim before map_file.remove(given) {
+    given.path == options.map and given.top == options.source.top
+  }
+
   claim never uses io.write_stdout except [Watcher.print]
 
-  watch_forever(options) catch e {
-    remove_map(options)
+  target = map_file.Target { path: options.map, top: options.source.top }
+  watch_forever(options, target) catch e {
+    map_file.discard(target)
 
     // Canceling the task also makes its file calls fail, which isn't worth reporting.
     if tasks.is_canceled() { return }
     fail e
   }
 
-  remove_map(options)
+  map_file.discard(target)
 }
 
-fn watch_forever(options: Options) {
+fn watch_forever(options: Options, target: map_file.Target) {
   // The watch begins before the scan, so that no change can fall between the two.
   tree = watch_tree(options.source.top)
   var found = Catalog.new(options.source)
   found.scan_patiently()
   first = Survey.of(found.findings(), options.promise, Clock.now())
-  save_map(options, first)
+  map = MapFile.create(target, first)
 
   rescan_at = Clock.monotonic() + options.rescan
-  var watcher = Watcher { options, found, tree, rescan_at, latest: first, told: first }
+  var watcher = Watcher { options, found, tree, rescan_at, latest: first, map, told: first }
   watcher.print(report.full_report(first))
   loop {
     scope = watcher.wait_for_changes()
@@ -79,12 +88,16 @@ fn watch_forever(options: Options) {
     if tasks.is_canceled() { return }
     if has_changed {
       watcher.latest = Survey.of(watcher.found.findings(), options.promise, Clock.now())
+      watcher.map.update(watcher.latest)
+    } else if is_due(watcher.map.retry_at) {
+      watcher.map.retry(watcher.latest)
     }
 
-    if has_changed or watcher.is_save_due() { watcher.update_map(is_retry: not has_changed) }
-    if has_changed or watcher.is_news_overdue() { watcher.tell() }
+    if has_changed or is_due(watcher.tell_at) { watcher.tell() }
   }
 }
+
+fn is_due(deadline: MonotonicTime?) -> Bool { deadline is some(time) and Clock.monotonic() >= time }
 
 fn watch_tree(top: Path) -> TreeWatch { file_watch.watch_tree_filtered(top, [], is_skipped) }
 
@@ -94,6 +107,7 @@ fn is_skipped(path: [u8], _is_folder: Bool) -> Bool {
 
 fn Watcher.wait_for_changes(edit self) -> Scope {
   var scope = Scope.touched_files, deadline = min(@rescan_at, Clock.monotonic() + clock_interval)
+  if @is_behind { deadline = Clock.monotonic() }
   if @found.has_unsettled() or @tell_at is not none { deadline = Clock.monotonic() + tick }
   while Clock.monotonic() < deadline and not tasks.is_canceled() {
     changes = @next_changes(deadline - Clock.monotonic()) catch _ {
@@ -115,7 +129,7 @@ fn Watcher.wait_for_changes(edit self) -> Scope {
     deadline = min(deadline, Clock.monotonic() + tick)
   }
 
-  if Clock.monotonic() >= @rescan_at { return :new_watch }
+  if @is_behind or is_due(@rescan_at) { return :new_watch }
 
   // Before an archive is called stalled, look for segments that Linux hasn't reported.
   is_outdated = @latest.verdict_at(Clock.now()) != @latest.verdict
@@ -133,6 +147,7 @@ fn Watcher.next_changes(edit self, wait: Duration) -> List<unix.Change> {
 
 // Brings the catalog up to date. Returns whether the survey may have changed.
 fn Watcher.look(edit self, scope: Scope) -> Bool {
+  @is_behind = false
   if scope is :new_watch { @watch_afresh() }
   {
     if scope is :touched_files { return @found.has_unsettled() and @found.refresh() }
@@ -162,22 +177,6 @@ fn Watcher.watch_afresh(edit self) {
   }
 }
 
-// A retry logs nothing, since the first failure did.
-fn Watcher.update_map(edit self, is_retry: Bool) {
-  @save_at = none
-  save_map(@options, @latest) catch e {
-    if not is_retry and not tasks.is_canceled() { Log.line("howfar: can't save the map: {e}") }
-
-    // A full disk mustn't stop the warnings, or leave a map that promises too much.
-    remove_map(@options, is_retry)
-    @save_at = Clock.monotonic() + retry_interval
-  }
-}
-
-fn Watcher.is_save_due(self) -> Bool { @save_at is some(time) and Clock.monotonic() >= time }
-
-fn Watcher.is_news_overdue(self) -> Bool { @tell_at is some(time) and Clock.monotonic() >= time }
-
 // A file that's replaced or moved doesn't count until it has settled again. So bad news waits long
 // enough for that, and is dropped if it's no longer true. So does an all-clear, since the file may
 // be the one that shows a gap.
@@ -198,7 +197,7 @@ fn Watcher.tell(edit self) {
   update = news.between(@told, @latest)
   if update.is_bad or @latest.verdict != @told.verdict {
     if @tell_at is none { @tell_at = Clock.monotonic() + @options.source.settle * 2 }
-    if not @is_news_overdue() { return }
+    if not is_due(@tell_at) { return }
   }
 
   @tell_at = none
@@ -212,9 +211,10 @@ fn Watcher.tell(edit self) {
 fn Watcher.print(edit self, text: Str) {
   claim if succeeds { io.printed() == text.bytes }
 
-  (failure, was_stuck) = tasks.race(() => failure_to_print(text), () => remove_map_later(@options))
+  (was_stuck, failure) =
+    tasks.race(() => withdraw_if_stuck(edit @map), () => failure_to_print(text))
   if failure is some(e) { fail e }
-  if was_stuck { @rescan_at = Clock.monotonic() }
+  @is_behind = was_stuck
 }
 
 fn failure_to_print(text: Str) -> io.Error? {
@@ -222,75 +222,13 @@ fn failure_to_print(text: Str) -> io.Error? {
   none
 }
 
-// Runs until it's canceled. Returns whether it got as far as removing the map.
-fn remove_map_later(options: Options) -> Bool {
+// Runs until it's canceled. Returns whether that took so long that it withdrew the map.
+fn withdraw_if_stuck(edit map: MapFile) -> Bool {
   if tasks.sleep(max_print_wait) is not :woke { return false }
-  remove_map(options)
-
-  // The map may have been out of reach just then.
-  while tasks.sleep(retry_interval) is :woke { remove_map(options, is_retry: true) }
+  map.withdraw()
   true
 }
 
 fn news_text(latest: Survey, update: news.News) -> Text {
   report.as_text([report.time_line(latest)] + update.lines)
-}
-
-pub type BadMap = in_archive | not_file
-
-pub BadMap is Shown {
-  fn text(self) -> LogLine {
-    match self {
-      :in_archive => "the map can't be inside the archive"
-      :not_file => "the map has to be a regular file"
-    }
-  }
-}
-
-// Fails if saving or removing the map would harm the archive at `top`, a link or a device. Where
-// a path leads can change while the watcher runs.
-pub fn check_map(map: Path, top: Path) {
-  claim if succeeds {
-    (io.is_within(map, top) returned false or io.is_within(map, top) failed _)
-      and any io.stat_no_follow(path) returned found {
-        path == map and if found is some(existing) { existing.kind is :file }
-      }
-  }
-
-  // If the archive's path leads nowhere, the map has to be able to say so. If the map's own path
-  // does, the next call fails too.
-  is_inside = io.is_within(map, top) catch _ { false }
-  if is_inside { fail BadMap.in_archive }
-  if io.stat_no_follow(map) is some(existing) and existing.kind is not :file {
-    fail BadMap.not_file
-  }
-}
-
-// The map can be made again, so it needn't survive a power cut.
-fn save_map(options: Options, found: Survey) {
-  claim before io.save(path, _, _) {
-    options.map == path and check_map(path, options.source.top) returned _
-  }
-
-  path = options.map else return
-  text = report.full_report(found)
-  check_map(path, options.source.top)
-  io.save(path, text, durable: false)
-}
-
-// A map that nobody keeps up to date would go on calling moments recoverable.
-fn remove_map(options: Options, is_retry: Bool = false) {
-  claim before io.remove(path, _) {
-    options.map == path and check_map(path, options.source.top) returned _
-  }
-
-  path = options.map else return
-  as_cleanup(() => {
-    {
-      check_map(path, options.source.top)
-      io.remove(path, durable: false)
-    } catch e {
-      if not is_retry { Log.line("howfar: can't remove the map: {e}") }
-    }
-  })
 }
