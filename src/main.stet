@@ -5,16 +5,14 @@
 import cli
 import io
 import sockets
-import system
 import ./catalog { Catalog }
 import ./header { Number }
-import ./history { History }
+import ./listing
 import ./map_file
-import ./planning { Goal }
+import ./plan_command { Request, plan }
 import ./reader { Source }
 import ./report
 import ./survey { Period, Promise, Survey }
-import ./tips
 import ./watcher
 
 // All that the program ever writes or removes is its map. Those two functions claim that they
@@ -57,19 +55,6 @@ data Listing {
 
 Listing is cli.Cli { null as "-0 --null" }
 
-data Request {
-  to: Goal,         // a time as in the headers, or tip
-  branch: Number?,  // the branch whose history to restore (default: the current one)
-  null: Bool,       // end each path with a NUL, for xargs -0
-}
-
-Request is cli.Cli {
-  to as "--to MOMENT", branch as "--branch N", null as "-0 --null"
-}
-
-// Whether it names both a branch and a time, so that no newer file could change what it means.
-fn Request.is_exact(self) -> Bool { @branch is not none and @to is not :tip }
-
 Options is cli.Cli {
   database as "--database NAME"
   keep as "--keep DURATION"
@@ -93,178 +78,20 @@ fn survey_once(source: Source, promise: Promise) -> Survey {
   Survey.of(found.findings(), promise, Clock.now())
 }
 
-fn path_of(top: Str, name: Str) -> Text { "{top.trim_suffix("/")}/{name}" }
-
-// A reader would take each half of a path with a newline for a file.
-fn would_split(paths: [Text], null: Bool) -> Bool {
-  not null and paths.any(path => path.contains("\n"))
-}
-
-fn refuse_newline() -> u8 {
-  io.report(2, "howfar: a path has a newline in it, so use --null")
-}
-
-fn print_paths(paths: [Text], null: Bool) {
-  ending = if null { "\0" } else { "\n" }
-  io.with_stdout(add => for path in paths { add(system.raw_name_bytes(path + ending)) })
-}
-
-fn unneeded_paths(found: Survey, top: Str) -> List<Text> {
-  claim result.size == found.unneeded.size
-  claim every at, index in found.unneeded {
-    result[at] == top.trim_suffix("/") + "/" + found.stored.files[index].name
-  }
-
-  found.unneeded_names().map(name => path_of(top, name))
-}
-
-fn print_unneeded(found: Survey, top: Str, listing: Listing) -> u8 {
+fn print_unneeded(found: Survey, top: Str, null: Bool) -> u8 {
   claim if succeeds {
-    ending = if listing.null { "\0" } else { "\n" }
-    if result == 0 {
-      io.printed()
-        == unneeded_paths(found, top).flat_map(path => system.raw_name_bytes(path + ending))
+    if survey.hides_files(found.strays) {
+      result == 2 and io.printed() == []
     } else {
-      io.printed() == []
+      listing.has_listed(listing.paths_of(found.stored, found.unneeded, top), null, result)
     }
-  }
-
-  // It refuses only if something is unreadable, or if a path would be taken for two.
-  claim if succeeds {
-    (result != 0)
-      == (survey.hides_files(found.strays)
-        or (not listing.null and unneeded_paths(found, top).any(path => path.contains("\n"))))
   }
 
   if survey.hides_files(found.strays) {
     return io.report(2, "howfar: part of the archive can't be read, so nothing is safe to remove")
   }
 
-  paths = unneeded_paths(found, top)
-  if would_split(paths, listing.null) { return refuse_newline() }
-  print_paths(paths, listing.null)
-  0
-}
-
-fn plan(found: Survey, top: Str, request: Request) -> u8 {
-  // It uses the history that was asked for, and doesn't guess while something is unreadable.
-  claim before plan_in(_, line, _, asked) {
-    asked == request
-      and (if request.branch is some(branch) {
-        line.branch == branch
-      } else {
-        survey.is_current_branch(found.stored.files, found.promise.drills, line.branch)
-      })
-      and if survey.hides_files(found.strays) {
-        request.branch is not none and request.to is not :tip
-      }
-  }
-
-  claim before plan_in(_, line, _, _) {
-    any History.of(whole, branch_tips, _) returned made {
-      made == line and whole == found.stored and branch_tips == found.tips
-    }
-  }
-
-  // Those are the only reasons not to look for a plan.
-  claim if plan_in never called {
-    io.printed() == []
-      and succeeds
-      and if survey.hides_files(found.strays) and (request.branch is none or request.to is :tip) {
-        result == 2
-      } else if request.branch is some(branch) {
-        result == 2 and every file in found.stored.files { not tips.is_settled_on(file, branch) }
-      } else {
-        result == 1 and survey.has_only_drills(found.stored.files, found.promise.drills)
-      }
-  }
-
-  if survey.hides_files(found.strays) and not request.is_exact() {
-    return io.report(
-      2,
-      "howfar: part of the archive can't be read, and may hide a newer branch or tip, so give both --branch and a time",
-    )
-  }
-
-  branch = request.branch else found.current?.branch else {
-    reason = if found.verdict is :only_drills {
-      "howfar: every branch is a drill, so choose one with --branch"
-    } else {
-      "howfar: nothing can be restored, since no backup or segment has settled"
-    }
-
-    explain(found, request, [reason])
-    return 1
-  }
-
-  tip = tips.tip_of(found.tips, branch)
-    else return io.report(2, "howfar: branch {branch} has no settled file")
-  plan_in(found, History.of(found.stored, found.tips, tip), top, request)
-}
-
-fn plan_in(found: Survey, line: History, top: Str, request: Request) -> u8 {
-  claim if succeeds {
-    any planning.find_plan(searched, goal) returned answer {
-      searched == line
-        and goal == request.to
-        and if answer is some(chain) {
-          any print_plan(_, shown, files, base, asked) returned code {
-            (shown, files, base, asked, code) == (line, chain, top, request, result)
-          }
-        } else {
-          result == 1 and io.printed() == []
-        }
-    }
-  }
-
-  if planning.find_plan(line, request.to) is some(chain) {
-    return print_plan(found, line, chain, top, request)
-  }
-
-  explain(found, request, report.no_plan_lines(found, line, request.to))
-  1
-}
-
-// Prints what's said of a plan, or of why there's none, and then the files that were passed over.
-fn explain(found: Survey, request: Request, lines: [Text]) {
-  claim io.printed() == []
-
-  warnings = if request.is_exact() { [] } else { report.passed_over_lines(found) }
-  io.print_error((lines + warnings).join("\n"))
-}
-
-fn plan_paths(line: History, chain: [Size], top: Str) -> List<Text> {
-  claim result.size == chain.size
-  claim every at, index in chain {
-    result[at] == top.trim_suffix("/") + "/" + line.stored.files[index].name
-  }
-
-  chain.map(index => path_of(top, line.stored.files[index].name))
-}
-
-fn print_plan(found: Survey, line: History, chain: [Size], top: Str, request: Request) -> u8 {
-  claim if succeeds {
-    ending = if request.null { "\0" } else { "\n" }
-    if result == 0 {
-      io.printed()
-        == plan_paths(line, chain, top).flat_map(path => system.raw_name_bytes(path + ending))
-    } else {
-      result == 2 and io.printed() == []
-    }
-  }
-
-  claim if succeeds {
-    (result != 0)
-      == (not request.null and plan_paths(line, chain, top).any(path => path.contains("\n")))
-  }
-
-  paths = plan_paths(line, chain, top)
-  if would_split(paths, request.null) { return refuse_newline() }
-
-  // This comes first, since a reader that applies each file as it comes may hold up the paths.
-  explain(found, request, report.plan_lines(found, line, request.to, chain))
-  print_paths(paths, request.null)
-  0
+  listing.print(listing.paths_of(found.stored, found.unneeded, top), null)
 }
 
 fn watch(source: Source, promise: Promise, watching: Watching) -> u8 {
@@ -291,8 +118,8 @@ fn run(options: Options) -> u8 {
       io.with_stdout(add => add(report.full_report(found)))
       if found.verdict is :kept { 0 } else { 1 }
     }
-    :unneeded(archive, listing) => {
-      print_unneeded(survey_once(options.source(archive), promise), archive.text(), listing)
+    :unneeded(archive, Listing { null }) => {
+      print_unneeded(survey_once(options.source(archive), promise), archive.text(), null)
     }
     :plan(archive, request) => {
       plan(survey_once(options.source(archive), promise), archive.text(), request)

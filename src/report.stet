@@ -5,9 +5,6 @@ import ./archive { File }
 import ./coverage { Span }
 import ./findings { Stray }
 import ./gaps { Run }
-import ./history { History }
-import ./planning { Goal }
-import ./shortfall
 import ./survey { Survey }
 import ./tips { Tip }
 
@@ -29,7 +26,7 @@ pub fn as_text(lines: [Text]) -> Text {
 
 pub fn time_line(found: Survey) -> Text { "as of: {moment_text(found.at)}" }
 
-fn moment_text(moment: Moment) -> Text { time.format(moment).replace(".000Z", "Z") }
+pub fn moment_text(moment: Moment) -> Text { time.format(moment).replace(".000Z", "Z") }
 
 pub fn promise_line(found: Survey) -> Text {
   claim if found.verdict is :kept {
@@ -107,46 +104,8 @@ fn stray_line(stray: Stray) -> Text? {
   }
 }
 
-fn unsettled_names(found: Survey) -> List<Text> {
+pub fn unsettled_names(found: Survey) -> List<Text> {
   files = found.stored.files.filter(file => file.flaw is some(:unsettled))
   strays = found.strays.filter(stray => stray.reason is :unsettled)
   files.map(file => file.name) + strays.map(stray => stray.name)
-}
-
-pub fn plan_lines(found: Survey, line: History, goal: Goal, chain: [Size]) -> List<Text> {
-  var lines: List<Text> = ["plan: branch {line.branch}, to {moment_text(goal.moment(line))}"]
-  unneeded = Set.of(found.unneeded_names())
-  at_risk = chain.count(index => unneeded.has(line.stored.files[index].name))
-  if at_risk > 0 {
-    lines.push("warning: cleaning may remove {at_risk} of these files")
-  }
-
-  lines
-}
-
-// Any file that doesn't count yet, or has no header to go by, may be a newer tip or branch.
-pub fn passed_over_lines(found: Survey) -> List<Text> {
-  names = found.strays.filter(is_ignored_but_may_be_ours).map(stray => stray.name)
-    + unsettled_names(found)
-  names.map(name => "warning: passed over {printf.replace_control_chars(name)}")
-}
-
-fn is_ignored_but_may_be_ours(stray: Stray) -> Bool {
-  match stray.reason {
-    :not_file => true
-    :bad_header(problem) => problem is not :other_database(_)
-    :unsettled | :unreadable(_) => false
-  }
-}
-
-pub fn no_plan_lines(found: Survey, line: History, goal: Goal) -> List<Text> {
-  moment = goal.moment(line)
-  tip = if goal is :tip { "its tip at " } else { "" }
-  var lines: List<Text> = [
-    "howfar: branch {line.branch} can't be restored to {tip}{moment_text(moment)}",
-  ]
-  nearest = shortfall.nearest_moments(line, moment)
-  if nearest.earlier is some(earlier) { lines.push("earlier: {moment_text(earlier)}") }
-  if nearest.later is some(later) { lines.push("later: {moment_text(later)}") }
-  lines + shortfall.missing_segments(found.stored, line, goal).map(missing_line)
 }
