@@ -4,7 +4,7 @@ import ./header { Header, Number, Place }
 // Why a file can't be relied on.
 pub type Flaw =
   | unsettled
-  | wrong_size(found: Int)
+  | wrong_size(actual: Int)
   // Another segment has the same place and a different header, and only one can be right.
   | contradicted
 
@@ -55,16 +55,16 @@ pub spec fn contradicts(a: File, b: File) -> Bool {
   a.is_sound_segment() and b.is_sound_segment() and a.place() == b.place() and a.header != b.header
 }
 
-pub fn Archive.of(found: [File]) -> Archive {
+pub fn Archive.of(given: [File]) -> Archive {
   // A file is relied on exactly if it was found sound and nothing contradicts it.
   claim every file in result.files {
     if file.is_sound() {
-      found.has(file) and not found.any(other => contradicts(file, other))
+      given.has(file) and not given.any(other => contradicts(file, other))
     }
   }
 
-  claim every file in found {
-    if found.any(other => contradicts(file, other)) {
+  claim every file in given {
+    if given.any(other => contradicts(file, other)) {
       result.files.has(File { ..file, flaw: :contradicted })
     } else {
       result.files.has(file)
@@ -72,15 +72,15 @@ pub fn Archive.of(found: [File]) -> Archive {
   }
 
   claim every file in result.files {
-    any original in found {
+    any original in given {
       original.name == file.name and original.header == file.header
     }
   }
 
-  claim if found.all_distinct(file => file.name) { result.files.all_distinct(file => file.name) }
+  claim if given.all_distinct(file => file.name) { result.files.all_distinct(file => file.name) }
 
-  disputed = disputed_places(found)
-  var files = found.map(file => {
+  disputed = disputed_places(given)
+  var files = given.map(file => {
     is_disputed = file.is_sound_segment() and disputed.has(file.place())
     if is_disputed { File { ..file, flaw: :contradicted } } else { file }
   })

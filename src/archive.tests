@@ -14,12 +14,12 @@ test "copies of a segment are all relied on" {
 
 test "segments that disagree are all doubted, but not a backup beside them" {
   rival = with_times(segment(1, 1), 10, 19)
-  found = flaws([segment(1, 1), rival, segment(1, 1), backup(1, 1)])
-  expect found[0] is none and found[1..].all(flaw => flaw == :contradicted)
+  judged = flaws([segment(1, 1), rival, segment(1, 1), backup(1, 1)])
+  expect judged[0] is none and judged[1..].all(flaw => flaw == :contradicted)
 }
 
 test "a file that's flawed anyway contradicts nothing" {
   rival = File { ..with_times(segment(1, 1), 10, 19), name: "z", flaw: :unsettled }
-  found = flaws([segment(1, 1), rival])
-  expect found[0] is none and found[1] == :unsettled
+  judged = flaws([segment(1, 1), rival])
+  expect judged[0] is none and judged[1] == :unsettled
 }

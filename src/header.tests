@@ -19,9 +19,9 @@ test "a segment's header is read, and its body isn't" {
 }
 
 test "a backup holds one moment, and its fields may come in any order" {
-  (found, _) = parse("HFB1 backup size=0 at=1970-01-01T00:00:07Z segment=1/3 database=x\n", "x")
-  expect found.kind == :backup and found.parent is none
-  expect found.from == Moment.from_seconds(7) and found.to == found.from
+  (parsed, _) = parse("HFB1 backup size=0 at=1970-01-01T00:00:07Z segment=1/3 database=x\n", "x")
+  expect parsed.kind == :backup and parsed.parent is none
+  expect parsed.from == Moment.from_seconds(7) and parsed.to == parsed.from
 }
 
 test "each mistake in a header is named" {

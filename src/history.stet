@@ -29,7 +29,7 @@ pub type History {
   // The files that those hold.
   pub readonly stored: Archive,
 }
-  claim is_line(@legs) and @legs[0].branch == @branch and @legs[0].last == Int.max_value()
+  claim are_joined(@legs) and @legs[0].branch == @branch and @legs[0].last == Int.max_value()
   // No two of its files are from opposite sides of a branch point.
   claim every a in @stored.files {
     every b in @stored.files {
@@ -38,7 +38,7 @@ pub type History {
   }
 
 // Each leg ends just where the one before it in the list began.
-spec fn is_line(legs: [Leg]) -> Bool {
+spec fn are_joined(legs: [Leg]) -> Bool {
   legs.size > 0
     and (every i in 1..legs.size {
       legs[i - 1].parent is some(fork)
@@ -102,7 +102,7 @@ pub fn History.of(whole: Archive, branch_tips: [Tip], tip: Tip) -> History {
 fn legs_from(whole: Archive, branch_tips: [Tip], tip: Tip) -> List<Leg> {
   proved require tips.are_tips(whole.files, branch_tips) and branch_tips.has(tip)
 
-  claim is_line(result) and result[0].branch == tip.branch and result[0].last == Int.max_value()
+  claim are_joined(result) and result[0].branch == tip.branch and result[0].last == Int.max_value()
   claim every leg in result { has_right_start(whole.files, branch_tips, leg) }
   claim result.last() is some(leg) and is_oldest_known(branch_tips, leg)
 
@@ -110,7 +110,7 @@ fn legs_from(whole: Archive, branch_tips: [Tip], tip: Tip) -> List<Leg> {
   parent = branch_point(tip, whole.files[tip.file])
   var legs: List<Leg> = [Leg { branch: tip.branch, parent, last: Int.max_value() }]
   while legs.last()?.parent is some(fork) and leg_up_to(whole, branch_tips, fork) is some(leg) {
-    invariant is_line(legs) and legs[0].branch == tip.branch and legs[0].last == Int.max_value()
+    invariant are_joined(legs) and legs[0].branch == tip.branch and legs[0].last == Int.max_value()
     invariant every each in legs { has_right_start(whole.files, branch_tips, each) }
 
     legs.push(leg)
@@ -140,7 +140,7 @@ fn branch_point(tip: Tip, end: File?) -> Place? {
 }
 
 fn is_held(legs: [Leg], file: File) -> Bool {
-  proved require is_line(legs)
+  proved require are_joined(legs)
 
   claim result == any leg in legs { leg.holds(file) }
 

@@ -12,7 +12,7 @@ import ./map_file
 import ./plan_command { Request, plan }
 import ./reader { Source }
 import ./report
-import ./survey { Period, Promise, Survey }
+import ./survey { Period, Promise, Survey, hides_files }
 import ./watcher
 
 // All that the program ever writes or removes is its map. Those two functions claim that they
@@ -73,25 +73,25 @@ fn survey_once(source: Source, promise: Promise) -> Survey {
     result.promise == promise and result.stored.files.all_distinct(file => file.name)
   }
 
-  var found = Catalog.new(source)
-  found.scan_patiently()
-  Survey.of(found.findings(), promise, Clock.now())
+  var catalog = Catalog.new(source)
+  catalog.scan_patiently()
+  Survey.of(catalog.findings(), promise, Clock.now())
 }
 
-fn print_unneeded(found: Survey, top: Str, null: Bool) -> u8 {
+fn print_unneeded(survey: Survey, top: Str, null: Bool) -> u8 {
   claim if succeeds {
-    if survey.hides_files(found.strays) {
+    if hides_files(survey.strays) {
       result == 2 and io.printed() == []
     } else {
-      listing.has_listed(listing.paths_of(found.stored, found.unneeded, top), null, result)
+      listing.has_listed(listing.paths_of(survey.stored, survey.unneeded, top), null, result)
     }
   }
 
-  if survey.hides_files(found.strays) {
+  if hides_files(survey.strays) {
     return io.report(2, "howfar: part of the archive can't be read, so nothing is safe to remove")
   }
 
-  listing.print(listing.paths_of(found.stored, found.unneeded, top), null)
+  listing.print(listing.paths_of(survey.stored, survey.unneeded, top), null)
 }
 
 fn watch(source: Source, promise: Promise, watching: Watching) -> u8 {
@@ -114,9 +114,9 @@ fn run(options: Options) -> u8 {
   match options.command {
     :watch(archive, watching) => watch(options.source(archive), promise, watching)
     :report(archive) => {
-      found = survey_once(options.source(archive), promise)
-      io.with_stdout(add => add(report.full_report(found)))
-      if found.verdict is :kept { 0 } else { 1 }
+      survey = survey_once(options.source(archive), promise)
+      io.with_stdout(add => add(report.full_report(survey)))
+      if survey.verdict is :kept { 0 } else { 1 }
     }
     :unneeded(archive, Listing { null }) => {
       print_unneeded(survey_once(options.source(archive), promise), archive.text(), null)

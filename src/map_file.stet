@@ -105,8 +105,8 @@ pub BadMap is Shown {
 pub fn check_map(map: Path, top: Path) {
   claim if succeeds {
     (io.is_within(map, top) returned false or io.is_within(map, top) failed _)
-      and any io.stat_no_follow(path) returned found {
-        path == map and if found is some(existing) { existing.kind is :file }
+      and any io.stat_no_follow(path) returned status {
+        path == map and if status is some(existing) { existing.kind is :file }
       }
   }
 

@@ -4,7 +4,7 @@ import ./coverage { Span, covers }
 import ./gaps { Run }
 import ./header { Place }
 import ./report
-import ./survey { Survey }
+import ./survey { Survey, hides_files }
 
 pub data News {
   lines: List<Text>,
@@ -215,10 +215,10 @@ spec fn takes_back_names(before: Survey, after: Survey, lines: [Text]) -> Bool {
   }
 }
 
-spec fn has_gone(found: Survey, name: Text) -> Bool {
-  (every file in found.stored.files { file.name != name })
-    and (every stray in found.strays { stray.name != name })
-    and not survey.hides_files(found.strays)
+spec fn has_gone(survey: Survey, name: Text) -> Bool {
+  (every file in survey.stored.files { file.name != name })
+    and (every stray in survey.strays { stray.name != name })
+    and not hides_files(survey.strays)
 }
 
 fn keep_line(name: Str) -> Text { "keep: {name}" }
@@ -233,7 +233,7 @@ fn cleaning_lines(before: Survey, after: Survey) -> List<Text> {
   // A file that has lost its header, or is in a folder that can't be read, may be needed next.
   present =
     Set.of(after.stored.files.map(file => file.name) + after.strays.map(stray => stray.name))
-  may_be_hidden = survey.hides_files(after.strays)
+  may_be_hidden = hides_files(after.strays)
   kept = withdrawn.filter(name => may_be_hidden or present.has(name))
   kept.map(name => keep_line(name)) + added(had, has).map(name => "unneeded: {name}")
 }

@@ -9,11 +9,11 @@ fn trunk(without: [Str] = []) -> List<File> {
 // Returns whether the news is bad, and its lines.
 fn news_of(before: [File], after: [File], keep: survey.Period = 20m) -> (Bool, Text) {
   promise = Promise { keep, max_lag: keep }
-  found = between(
+  update = between(
     Survey.of(as_findings(before), promise, minute(60)),
     Survey.of(as_findings(after), promise, minute(60)),
   )
-  (found.is_bad, short(found.lines.join("; ")))
+  (update.is_bad, short(update.lines.join("; ")))
 }
 
 test "no change is no news, and nor is a renamed segment or one that's landing" {
@@ -80,10 +80,10 @@ test "a damaged file is bad news, even if nothing is lost" {
 test "the database's loss isn't taken for cleaning because a later drill is left" {
   drill = [backup(2, 20, place(1, 1))]
   promise = Promise { keep: 20m, max_lag: 20m, drills: Set.of([2]) }
-  found = between(
+  update = between(
     Survey.of(as_findings(trunk() + drill), promise, minute(210)),
     Survey.of(as_findings(drill), promise, minute(210)),
   )
-  expect short(found.lines[0]) == "lost: branch 1, 00:15 to 01:00"
-  expect found.lines.has("missing: backup b1-3")
+  expect short(update.lines[0]) == "lost: branch 1, 00:15 to 01:00"
+  expect update.lines.has("missing: backup b1-3")
 }

@@ -22,62 +22,62 @@ pub Goal is FromText {
   }
 }
 
-pub fn Goal.moment(self, line: History) -> Moment {
+pub fn Goal.moment(self, history: History) -> Moment {
   match self {
     :at(moment) => moment
-    :tip => line.tip.header.to
+    :tip => history.tip.header.to
   }
 }
 
 // Whether a plan may end with `file`. An earlier file can end at the tip's time, so times aren't
 // enough to find the tip.
-fn Goal.is_met_by(self, line: History, file: File) -> Bool {
-  claim if self is :tip and file.header == line.tip.header { result }
+fn Goal.is_met_by(self, history: History, file: File) -> Bool {
+  claim if self is :tip and file.header == history.tip.header { result }
 
   match self {
     :at(moment) => file.header.from <= moment <= file.header.to
-    :tip => file.place() == line.tip.place()
-      and file.header.kind == line.tip.header.kind
-      and file.header.to == line.tip.header.to
+    :tip => file.place() == history.tip.place()
+      and file.header.kind == history.tip.header.kind
+      and file.header.to == history.tip.header.to
   }
 }
 
 // Returns the files to apply, in order, as indexes into the history's files.
-pub fn find_plan(line: History, goal: Goal) -> List<Size>? {
-  claim if result is some(plan) { is_plan(line, goal, plan) }
+pub fn find_plan(history: History, goal: Goal) -> List<Size>? {
+  claim if result is some(plan) { is_plan(history, goal, plan) }
 
   // If any chain will do, there's a plan. Its backup is newer, or it's as new and has no more
   // files.
-  claim every first in 0..line.stored.files.size {
-    every last in 0..line.stored.files.size {
-      if leads_to(line.stored.files, goal.moment(line), first, last)
-          and goal.is_met_by(line, line.stored.files[last]) {
-        result is some(plan) and is_no_worse(line.stored.files, plan[0], plan.size, first, last)
+  claim every first in 0..history.stored.files.size {
+    every last in 0..history.stored.files.size {
+      if leads_to(history.stored.files, goal.moment(history), first, last)
+          and goal.is_met_by(history, history.stored.files[last]) {
+        result is some(plan) and is_no_worse(history.stored.files, plan[0], plan.size, first, last)
       }
     }
   }
 
   // These don't rely on `is_met_by`. No restorable moment is turned down, and no plan stops short.
   claim if goal is :at(wanted) {
-    (result is not none) == is_restorable(line.stored.files, wanted)
+    (result is not none) == is_restorable(history.stored.files, wanted)
   }
 
   claim if result is some(plan) {
-    end = line.stored.files[plan[plan.size - 1]]
+    end = history.stored.files[plan[plan.size - 1]]
     match goal {
       :at(wanted) => end.header.from <= wanted <= end.header.to
-      :tip => end.place() == line.tip.place()
-        and end.header.to == line.tip.header.to
-        and end.is_backup() == line.tip.is_backup()
+      :tip => end.place() == history.tip.place()
+        and end.header.to == history.tip.header.to
+        and end.is_backup() == history.tip.is_backup()
     }
   }
 
-  files = line.stored.files
-  moment = goal.moment(line)
-  newest = newest_backups(line.stored, moment)
-  ends = archive.indexes(0, files.size).filter(i => goal.is_met_by(line, files[i]))
+  files = history.stored.files
+  moment = goal.moment(history)
+  newest = newest_backups(history.stored, moment)
+  ends = archive.indexes(0, files.size).filter(i => goal.is_met_by(history, files[i]))
   route = try best_route(files, newest, moment, ends)
-  files_along(line.stored, newest, moment, route)
+  files_along(history.stored, newest, moment, route)
 }
 
 // The two ends of a chain, as indexes into the files.
@@ -188,12 +188,12 @@ fn files_along(stored: Archive, newest: [Size?], moment: Moment, route: Route) -
 }
 
 // Whether `plan` is a sound backup, and then an unbroken chain of sound segments up to the goal.
-pub spec fn is_plan(line: History, goal: Goal, plan: [Size]) -> Bool {
-  files = line.stored.files
+pub spec fn is_plan(history: History, goal: Goal, plan: [Size]) -> Bool {
+  files = history.stored.files
   is_chain(files, plan)
     and files[plan[0]].is_backup()
-    and files[plan[0]].header.to <= goal.moment(line)
-    and goal.is_met_by(line, files[plan[plan.size - 1]])
+    and files[plan[0]].header.to <= goal.moment(history)
+    and goal.is_met_by(history, files[plan[plan.size - 1]])
 }
 
 spec fn is_chain(files: [File], chain: [Size]) -> Bool {

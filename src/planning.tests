@@ -1,8 +1,8 @@
 import ./samples { backup, history_of, minute, names_of, place, segment, segments, with_times }
 
 fn plan_for(files: [File], goal: Goal, branch: Int = 1) -> Text? {
-  line = history_of(files, branch)
-  names_of(line.stored, try find_plan(line, goal))
+  history = history_of(files, branch)
+  names_of(history.stored, try find_plan(history, goal))
 }
 
 fn at(count: Int) -> Goal { :at(minute(count)) }

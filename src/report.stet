@@ -8,14 +8,14 @@ import ./gaps { Run }
 import ./survey { Survey }
 import ./tips { Tip }
 
-pub fn full_report(found: Survey) -> Text {
-  var lines: List<Text> = [time_line(found), promise_line(found)]
-  lines.append(branch_lines(found))
-  lines.append(found.spans.map(span => span_line("recoverable", span)))
-  lines.append(found.missing.map(missing_line))
-  lines.append(problem_lines(found))
-  lines.append(unsettled_names(found).map(name => "unsettled: {name}"))
-  lines.append(found.unneeded_names().map(name => "unneeded: {name}"))
+pub fn full_report(survey: Survey) -> Text {
+  var lines: List<Text> = [time_line(survey), promise_line(survey)]
+  lines.append(branch_lines(survey))
+  lines.append(survey.spans.map(span => span_line("recoverable", span)))
+  lines.append(survey.missing.map(missing_line))
+  lines.append(problem_lines(survey))
+  lines.append(unsettled_names(survey).map(name => "unsettled: {name}"))
+  lines.append(survey.unneeded_names().map(name => "unneeded: {name}"))
   as_text(lines)
 }
 
@@ -24,18 +24,18 @@ pub fn as_text(lines: [Text]) -> Text {
   lines.map(line => printf.replace_control_chars(line) + "\n").join("")
 }
 
-pub fn time_line(found: Survey) -> Text { "as of: {moment_text(found.at)}" }
+pub fn time_line(survey: Survey) -> Text { "as of: {moment_text(survey.at)}" }
 
 pub fn moment_text(moment: Moment) -> Text { time.format(moment).replace(".000Z", "Z") }
 
-pub fn promise_line(found: Survey) -> Text {
-  claim if found.verdict is :kept {
+pub fn promise_line(survey: Survey) -> Text {
+  claim if survey.verdict is :kept {
     result == "promise: kept"
   } else {
     result.starts_with("promise: BROKEN")
   }
 
-  match found.verdict {
+  match survey.verdict {
     :kept => "promise: kept"
     :no_files => "promise: BROKEN, there are no backups or segments"
     :only_drills => "promise: BROKEN, every branch is a drill"
@@ -47,21 +47,23 @@ pub fn promise_line(found: Survey) -> Text {
   }
 }
 
-pub fn branch_lines(found: Survey) -> List<Text> { found.tips.map(tip => branch_line(found, tip)) }
+pub fn branch_lines(survey: Survey) -> List<Text> {
+  survey.tips.map(tip => branch_line(survey, tip))
+}
 
-fn branch_line(found: Survey, tip: Tip) -> Text {
-  header = found.stored.files[tip.file].header
+fn branch_line(survey: Survey, tip: Tip) -> Text {
+  header = survey.stored.files[tip.file].header
   origin = if tip.parent is some(fork) { " after {fork}" } else { "" }
-  role = if found.current == tip {
+  role = if survey.current == tip {
     " (current)"
-  } else if found.promise.drills.has(tip.branch) {
+  } else if survey.promise.drills.has(tip.branch) {
     " (drill)"
   } else {
     ""
   }
 
   reach = if tip.backup is some(index) {
-    backup = found.stored.files[index]
+    backup = survey.stored.files[index]
     "safe back to {moment_text(backup.header.to)} from {backup.name}"
   } else {
     "NOT recoverable"
@@ -78,10 +80,10 @@ pub fn span_line(label: Str, span: Span) -> Text {
 pub fn missing_line(run: Run) -> Text { "missing: {run}" }
 
 // The lines about settled files that someone should look at.
-pub fn problem_lines(found: Survey) -> List<Text> {
+pub fn problem_lines(survey: Survey) -> List<Text> {
   misfits =
-    found.misfits.map(misfit => "misfit: {misfit.later} doesn't follow on from {misfit.earlier}")
-  misfits + found.stored.files.filter_map(flaw_line) + found.strays.filter_map(stray_line)
+    survey.misfits.map(misfit => "misfit: {misfit.later} doesn't follow on from {misfit.earlier}")
+  misfits + survey.stored.files.filter_map(flaw_line) + survey.strays.filter_map(stray_line)
 }
 
 fn flaw_line(file: File) -> Text? {
@@ -104,8 +106,8 @@ fn stray_line(stray: Stray) -> Text? {
   }
 }
 
-pub fn unsettled_names(found: Survey) -> List<Text> {
-  files = found.stored.files.filter(file => file.flaw is some(:unsettled))
-  strays = found.strays.filter(stray => stray.reason is :unsettled)
+pub fn unsettled_names(survey: Survey) -> List<Text> {
+  files = survey.stored.files.filter(file => file.flaw is some(:unsettled))
+  strays = survey.strays.filter(stray => stray.reason is :unsettled)
   files.map(file => file.name) + strays.map(stray => stray.name)
 }

@@ -12,32 +12,33 @@ pub data Nearest { earlier: Moment?, later: Moment? }
 
 // Returns the restorable moments on either side. If a tip can't be restored but an earlier file
 // ends at its time, that time is the earlier one.
-pub fn nearest_moments(line: History, moment: Moment) -> Nearest {
+pub fn nearest_moments(history: History, moment: Moment) -> Nearest {
   claim if result.earlier is some(earlier) {
-    earlier <= moment and is_restorable(line.stored.files, earlier)
+    earlier <= moment and is_restorable(history.stored.files, earlier)
   }
 
   claim if result.later is some(later) {
-    later > moment and is_restorable(line.stored.files, later)
+    later > moment and is_restorable(history.stored.files, later)
   }
 
   claim every other: Moment {
-    if is_restorable(line.stored.files, other) {
+    if is_restorable(history.stored.files, other) {
       if other <= moment {
         result.earlier is some(earlier) and other <= earlier
       } else {
-        is_restorable(line.stored.files, moment) or (result.later is some(later) and later <= other)
+        is_restorable(history.stored.files, moment)
+          or (result.later is some(later) and later <= other)
       }
     }
   }
 
-  spans = coverage.recoverable_spans(line.stored, chains.oldest_backups(line.stored))
+  spans = coverage.recoverable_spans(history.stored, chains.oldest_backups(history.stored))
   prove every other: Moment {
-    if is_restorable(line.stored.files, other) {
+    if is_restorable(history.stored.files, other) {
       any span in spans { span.from <= other <= span.to }
     }
   } by {
-    files = line.stored.files
+    files = history.stored.files
     if range_list(0, files.size).first_where(i => can_restore(files, [], i, other)) is some(last) {
       prove coverage.covers(spans, files[last].place().branch, other)
     }
@@ -45,7 +46,7 @@ pub fn nearest_moments(line: History, moment: Moment) -> Nearest {
 
   prove every span in spans {
     every other: Moment {
-      if span.from <= other <= span.to { is_restorable(line.stored.files, other) }
+      if span.from <= other <= span.to { is_restorable(history.stored.files, other) }
     }
   } by {
     prove if span.from <= other <= span.to { coverage.covers(spans, span.branch, other) }
@@ -57,30 +58,31 @@ pub fn nearest_moments(line: History, moment: Moment) -> Nearest {
   }
 }
 
-// Returns the segments to look for, oldest first. `whole` is the archive that `line` is part of.
-pub fn missing_segments(whole: Archive, line: History, goal: Goal) -> List<Run> {
+// Returns the segments to look for, oldest first. `whole` is the archive that `history` is part of.
+pub fn missing_segments(whole: Archive, history: History, goal: Goal) -> List<Run> {
   claim gaps.are_absent(whole.files, result)
   claim every place: Place {
     if is_in_runs(result, place) {
-      place.number <= line.tip.place().number and any leg in line.legs { is_on_leg(leg, place) }
+      place.number <= history.tip.place().number
+        and any leg in history.legs { is_on_leg(leg, place) }
     }
   }
 
-  (first, last) = numbers_to_replay(line, goal) else return []
-  runs = line.legs.reversed().filter_map(leg => part_of_leg(leg, first, last))
+  (first, last) = numbers_to_replay(history, goal) else return []
+  runs = history.legs.reversed().filter_map(leg => part_of_leg(leg, first, last))
   runs.flat_map(run => gaps.absent_parts(whole, run))
 }
 
 // Returns the numbers of the first and last segments that the newest backup may need to reach the
 // goal, or none if there's no backup to start from.
-fn numbers_to_replay(line: History, goal: Goal) -> (Number, Number)? {
-  claim if result is some((_, last)) { last <= line.tip.place().number }
+fn numbers_to_replay(history: History, goal: Goal) -> (Number, Number)? {
+  claim if result is some((_, last)) { last <= history.tip.place().number }
 
-  files = line.stored.files
-  moment = goal.moment(line)
+  files = history.stored.files
+  moment = goal.moment(history)
   backups = files.filter(file => file.is_backup() and file.is_sound() and file.header.to <= moment)
   first = (try backups.max_by(file => (file.header.to, file.place()))).place()
-  tip = line.tip.place().number
+  tip = history.tip.place().number
   if goal is :tip { return (first.number, tip) }
 
   // Any segment of a gap may hold the moment, so only a sound one ends the search.

@@ -109,18 +109,18 @@ pub type Survey {
   claim if @verdict is :kept { not hides_files(@strays) }
 
 // A promise that holds is called kept. This names no tip, so a wrong choice of one can't excuse it.
-pub proof fn promise_that_holds_is_kept(found: Survey, branch: Number, last: Size) {
-  require last < found.stored.files.size and not hides_files(found.strays)
-  require is_current_branch(found.stored.files, found.promise.drills, branch)
-  require tips.ends_branch(found.stored.files, branch, found.stored.files[last])
-  require is_recent(found.stored.files[last], found.promise, found.at)
-  require is_reached_from(found.stored.files, found.at - found.promise.keep, last)
-  claim found.verdict is :kept
+pub proof fn promise_that_holds_is_kept(survey: Survey, branch: Number, last: Size) {
+  require last < survey.stored.files.size and not hides_files(survey.strays)
+  require is_current_branch(survey.stored.files, survey.promise.drills, branch)
+  require tips.ends_branch(survey.stored.files, branch, survey.stored.files[last])
+  require is_recent(survey.stored.files[last], survey.promise, survey.at)
+  require is_reached_from(survey.stored.files, survey.at - survey.promise.keep, last)
+  claim survey.verdict is :kept
 
-  files = found.stored.files
-  if found.current is some(tip) {
+  files = survey.stored.files
+  if survey.current is some(tip) {
     prove tips.is_tip(files, tip)
-    restoring.copy_is_reached(files, found.at - found.promise.keep, last, tip.file)
+    restoring.copy_is_reached(files, survey.at - survey.promise.keep, last, tip.file)
   }
 }
 
@@ -190,14 +190,14 @@ spec fn reaches_back(files: [File], tip: Tip, start: Moment) -> Bool {
 
 // The survey relies on exactly the sound files that nothing contradicts, and neither drops nor
 // invents one.
-pub spec fn is_survey_of(made: Survey, found: [Finding]) -> Bool {
-  files = made.stored.files
+pub spec fn is_survey_of(survey: Survey, found: [Finding]) -> Bool {
+  files = survey.stored.files
   (every file in files {
     if file.is_sound() { found.has(:file(file)) and not is_contradicted(file, found) }
   })
     and (every each in found {
       match each {
-        :stray(stray) => made.strays.has(stray)
+        :stray(stray) => survey.strays.has(stray)
         :file(file) => files.has(
           if is_contradicted(file, found) { File { ..file, flaw: :contradicted } } else { file }
         )
@@ -243,9 +243,10 @@ pub proof fn fresh_look_has_the_period(
 }
 
 // Whether `left` is what was `found`, less any of the names that the survey lists as unneeded.
-spec fn is_left_after_cleaning(found: [Finding], made: Survey, left: [Finding]) -> Bool {
+spec fn is_left_after_cleaning(found: [Finding], survey: Survey, left: [Finding]) -> Bool {
   (every each in left { found.has(each) }) and every each in found {
-    left.has(each) or any index in made.unneeded { made.stored.files[index].name == each.name() }
+    left.has(each)
+      or any index in survey.unneeded { survey.stored.files[index].name == each.name() }
   }
 }
 

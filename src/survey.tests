@@ -71,8 +71,8 @@ test "a break is named even if no file is on its far side, unless it's before th
 test "a break isn't named behind files that are only kept in case" {
   second = [backup(2, 5, place(1, 4)), segment(2, 5, place(1, 4))]
   third = [backup(3, 7, place(2, 6)), segment(3, 7, place(2, 6))]
-  found = survey_at(80, trunk("s1-4") + second + third, keep: 10m)
-  expect found.missing_text() == "segment 2/6" and found.unneeded_text() == "s1-0 b1-1 s1-1 s1-2"
+  survey = survey_at(80, trunk("s1-4") + second + third, keep: 10m)
+  expect survey.missing_text() == "segment 2/6" and survey.unneeded_text() == "s1-0 b1-1 s1-1 s1-2"
 }
 
 test "a damaged tip is missing, but one that's landing isn't" {
@@ -135,7 +135,7 @@ test "a drill doesn't move the period, even if it's all that can be restored" {
 }
 
 test "a gap in a drill is named, but doesn't hold up cleaning" {
-  found = with_drills([2], trunk() + segments(2, [3, 4], place(1, 1)))
-  expect found.missing_text() == "segment 2/2" and found.verdict == :kept
-  expect found.unneeded_text() == "s1-0 b1-1 s1-1 s1-2"
+  survey = with_drills([2], trunk() + segments(2, [3, 4], place(1, 1)))
+  expect survey.missing_text() == "segment 2/2" and survey.verdict == :kept
+  expect survey.unneeded_text() == "s1-0 b1-1 s1-1 s1-2"
 }

@@ -4,7 +4,7 @@ import io
 import system
 import tasks
 import unix
-import ./catalog { Catalog }
+import ./catalog { Catalog, is_hidden }
 import ./map_file { MapFile }
 import ./news
 import ./reader { Source }
@@ -28,7 +28,7 @@ const retry_interval = 5s
 
 type Watcher {
   options: Options,
-  found: Catalog,
+  catalog: Catalog,
   // This is none while the archive can't be watched.
   tree: TreeWatch?,
   rescan_at: MonotonicTime,
@@ -72,13 +72,13 @@ pub fn run(options: Options) {
 fn watch_forever(options: Options, target: map_file.Target) {
   // The watch begins before the scan, so that no change can fall between the two.
   tree = watch_tree(options.source.top)
-  var found = Catalog.new(options.source)
-  found.scan_patiently()
-  first = Survey.of(found.findings(), options.promise, Clock.now())
+  var catalog = Catalog.new(options.source)
+  catalog.scan_patiently()
+  first = Survey.of(catalog.findings(), options.promise, Clock.now())
   map = MapFile.create(target, first)
 
   rescan_at = Clock.monotonic() + options.rescan
-  var watcher = Watcher { options, found, tree, rescan_at, latest: first, map, told: first }
+  var watcher = Watcher { options, catalog, tree, rescan_at, latest: first, map, told: first }
   watcher.print(report.full_report(first))
   loop {
     scope = watcher.wait_for_changes()
@@ -87,7 +87,7 @@ fn watch_forever(options: Options, target: map_file.Target) {
     // A look that was cut short says nothing about the archive.
     if tasks.is_canceled() { return }
     if has_changed {
-      watcher.latest = Survey.of(watcher.found.findings(), options.promise, Clock.now())
+      watcher.latest = Survey.of(watcher.catalog.findings(), options.promise, Clock.now())
       watcher.map.update(watcher.latest)
     } else if is_due(watcher.map.retry_at) {
       watcher.map.retry(watcher.latest)
@@ -101,14 +101,12 @@ fn is_due(deadline: MonotonicTime?) -> Bool { deadline is some(time) and Clock.m
 
 fn watch_tree(top: Path) -> TreeWatch { file_watch.watch_tree_filtered(top, [], is_skipped) }
 
-fn is_skipped(path: [u8], _is_folder: Bool) -> Bool {
-  catalog.is_hidden(system.decode_file_name(path))
-}
+fn is_skipped(path: [u8], _is_folder: Bool) -> Bool { is_hidden(system.decode_file_name(path)) }
 
 fn Watcher.wait_for_changes(edit self) -> Scope {
   var scope = Scope.touched_files, deadline = min(@rescan_at, Clock.monotonic() + clock_interval)
   if @is_behind { deadline = Clock.monotonic() }
-  if @found.has_unsettled() or @tell_at is not none { deadline = Clock.monotonic() + tick }
+  if @catalog.has_unsettled() or @tell_at is not none { deadline = Clock.monotonic() + tick }
   while Clock.monotonic() < deadline and not tasks.is_canceled() {
     changes = @next_changes(deadline - Clock.monotonic()) catch _ {
       // The look that follows reports the failure, if it lasts.
@@ -122,7 +120,7 @@ fn Watcher.wait_for_changes(edit self) -> Scope {
       } else if change.is_folder or change.kind is :events_lost | :unreadable {
         if scope is :touched_files { scope = :whole_tree }
       } else {
-        @found.touch(system.decode_file_name(change.name))
+        @catalog.touch(system.decode_file_name(change.name))
       }
     }
 
@@ -150,10 +148,10 @@ fn Watcher.look(edit self, scope: Scope) -> Bool {
   @is_behind = false
   if scope is :new_watch { @watch_afresh() }
   {
-    if scope is :touched_files { return @found.has_unsettled() and @found.refresh() }
-    @found.scan()
+    if scope is :touched_files { return @catalog.has_unsettled() and @catalog.refresh() }
+    @catalog.scan()
   } catch e {
-    @found.lose_all(e.reason)
+    @catalog.lose_all(e.reason)
     @tree = none
   }
 
