@@ -1,4 +1,4 @@
-import ./samples { backup, place, segment, with_times }
+import ./samples { backup, landing, named, place, segment, with_times }
 
 fn flaws(files: [File]) -> List<Flaw?> { Archive.of(files).files.map(file => file.flaw) }
 
@@ -9,7 +9,7 @@ test "files are ordered by branch and number, with a backup before its segment" 
 }
 
 test "copies of a segment are all relied on" {
-  expect flaws([segment(1, 1), File { ..segment(1, 1), name: "copy" }]).all(flaw => flaw is none)
+  expect flaws([segment(1, 1), named("copy", segment(1, 1))]).all(flaw => flaw is none)
 }
 
 test "segments that disagree are all doubted, but not a backup beside them" {
@@ -19,7 +19,7 @@ test "segments that disagree are all doubted, but not a backup beside them" {
 }
 
 test "a file that's flawed anyway contradicts nothing" {
-  rival = File { ..with_times(segment(1, 1), 10, 19), name: "z", flaw: :unsettled }
+  rival = named("z", landing(with_times(segment(1, 1), 10, 19)))
   judged = flaws([segment(1, 1), rival])
   expect judged[0] is none and judged[1] == :unsettled
 }

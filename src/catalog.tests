@@ -4,7 +4,7 @@ import tasks
 import ./archive { File }
 import ./findings { Stray }
 import ./header
-import ./samples { contents, segment }
+import ./samples { contents, landing, named, segment }
 
 with Fs, Disk, Disks, FileInfo, FileControl = FakeDisk.new()
 
@@ -51,8 +51,8 @@ test "a copy that keeps its old times, as by cp -p, still has to settle" {
   for number in [1, 2] {
     io.open_to_write("top/s").write_at(0, contents(segment(1, number)))
     file_details.set_times("top/s", long_ago, long_ago)
-    landed = File { ..segment(1, number), name: "s" }
-    expect catalog.scan_after(1s) == [Finding.file(File { ..landed, flaw: :unsettled })]
+    landed = named("s", segment(1, number))
+    expect catalog.scan_after(1s) == [Finding.file(landing(landed))]
     expect catalog.scan_after(2s) == [Finding.file(landed)]
   }
 }
@@ -72,8 +72,7 @@ test "a touched file is read afresh, even if its size and times are the same" {
   _ = catalog.scan_after(3s)
   Fs.files["top/s"] = copy contents(segment(1, 2)).bytes
   catalog.touch("s")
-  expect catalog.refresh()
-    and catalog.findings() == [Finding.file(File { ..segment(1, 2), name: "s" })]
+  expect catalog.refresh() and catalog.findings() == [Finding.file(named("s", segment(1, 2)))]
 }
 
 test "the longest header is read" {
@@ -109,7 +108,7 @@ test "subfolders are searched, but not hidden names" {
     Fs.files["top/{path}"] = copy contents(segment(1, 1)).bytes
   }
 
-  expect catalog.scan_after(3s) == [Finding.file(File { ..segment(1, 1), name: "a/b/s" })]
+  expect catalog.scan_after(3s) == [Finding.file(named("a/b/s", segment(1, 1)))]
 }
 
 test "whatever else is there is a stray" {

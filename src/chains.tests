@@ -32,12 +32,12 @@ test "a chain crosses a branch point" {
 }
 
 test "nothing past a branch point fills a gap on the other side, even if its times fit" {
-  trunk = segments(1, [1, 2]) + [backup(1, 1)]
+  start = segments(1, [1, 2]) + [backup(1, 1)]
   fork = place(1, 2)
-  expect source_of(trunk + [segment(1, 3), backup(1, 3), segment(2, 4, fork)], "s2-4") is none
-  expect source_of(trunk + [backup(1, 3), segment(2, 3, fork)], "s2-3") == "b1-1"
-  expect source_of(trunk + [segment(2, 3, fork), segment(1, 4)], "s1-4") is none
-  expect source_of(trunk + [segment(2, 3, fork), segment(3, 4, fork)], "s3-4") is none
+  expect source_of(start + [segment(1, 3), backup(1, 3), segment(2, 4, fork)], "s2-4") is none
+  expect source_of(start + [backup(1, 3), segment(2, 3, fork)], "s2-3") == "b1-1"
+  expect source_of(start + [segment(2, 3, fork), segment(1, 4)], "s1-4") is none
+  expect source_of(start + [segment(2, 3, fork), segment(3, 4, fork)], "s3-4") is none
 }
 
 test "neighbors have to agree on the time, and on where their branch began" {

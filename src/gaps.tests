@@ -1,4 +1,4 @@
-import ./samples { backup, names_of, place, segment, segments, with_times }
+import ./samples { backup, landing, names_of, place, segment, segments, with_times }
 
 // Describes the gap before the last file.
 fn last_gap(files: [File]) -> Text {
@@ -21,15 +21,14 @@ test "the missing segments are named" {
 
 test "a backup or a flawed file doesn't stand in for a segment" {
   expect last_gap([backup(1, 1), segment(1, 3)]) == "segments 1/1 to 1/2 after b1-1"
-  expect last_gap([File { ..segment(1, 1), flaw: :unsettled }, segment(1, 2)])
-    == "segment 1/1 after s1-1"
+  expect last_gap([landing(segment(1, 1)), segment(1, 2)]) == "segment 1/1 after s1-1"
 }
 
 test "a gap that spans branch points names each segment on its own branch" {
-  trunk = segments(1, [1, 4, 5])
-  expect last_gap(trunk + [segment(2, 5, place(1, 3))])
+  first_branch = segments(1, [1, 4, 5])
+  expect last_gap(first_branch + [segment(2, 5, place(1, 3))])
     == "segments 1/2 to 1/3, segment 2/4 after s1-1"
-  expect last_gap(trunk + [segment(2, 9, place(1, 1)), segment(3, 4, place(2, 3))])
+  expect last_gap(first_branch + [segment(2, 9, place(1, 1)), segment(3, 4, place(2, 3))])
     == "segments 2/2 to 2/3 after s1-1"
 }
 

@@ -7,7 +7,9 @@ import ./header { Header, Number, Place }
 import ./news
 import ./planning
 import ./report
-import ./samples { as_findings, backup, minute, place, segment, with_times }
+import ./samples {
+  as_findings, backup, damaged, landing, minute, named, place, segment, with_times,
+}
 import ./shortfall
 import ./survey { Promise, Survey }
 
@@ -59,13 +61,7 @@ fn history_of(steps: [Step]) -> History {
 fn Fate.is_whole(self) -> Bool { self is not :lost and self is not :cut_short }
 
 fn as_stored(file: File, fate: Fate) -> File? {
-  if fate is :lost {
-    none
-  } else if fate is :cut_short {
-    File { ..file, flaw: :wrong_size(1) }
-  } else {
-    file
-  }
+  if fate is :lost { none } else if fate is :cut_short { damaged(file, size: 1) } else { file }
 }
 
 fn History.files(self) -> List<File> {
@@ -237,7 +233,7 @@ test "while the newest files settle, just the gaps that were already there are n
   landed = whole.segments[before.segments.size..].map(s => s.file)
     + whole.backups[before.backups.size..].map(b => b.file)
   promise = Promise { keep: 1m * keep, max_lag: 24h }
-  files = before.files() + landed.map(file => File { ..file, flaw: :unsettled })
+  files = before.files() + landed.map(file => landing(file))
   named = names_in(Survey.of(as_findings(files), promise, minute(before.now())).missing)
   expect named.all(name => not landed.any(file => file.name == name))
   expect names_in(before.survey(keep).missing).all(name => named.has(name))
@@ -279,8 +275,10 @@ fn History.file_of(self, leftover: Leftover) -> File? {
     segment(branch, number, parent)
   }
 
-  named = File { ..file, name: "{file.name} after {parent}" }
-  as_stored(named, if leftover.is_whole { :stored } else { :cut_short })
+  as_stored(
+    named("{file.name} after {parent}", file),
+    if leftover.is_whole { :stored } else { :cut_short },
+  )
 }
 
 fn is_on_map(found: Survey, branch: Int, moment: Moment) -> Bool {
@@ -606,12 +604,12 @@ test "whatever the headers say, cleaning doesn't break a kept promise or raise a
 // A long run of the test above finds this false alarm. README.md gives it as a limit.
 test "a misdated, damaged copy gets a cleaned segment called missing, though nothing is lost" {
   sound = with_times(segment(2, 2), 0, 0)
-  damaged = File { ..with_times(segment(2, 2, place(1, 1)), 0, 0), name: "x", flaw: :wrong_size(0) }
+  bad_copy = named("x", damaged(with_times(segment(2, 2, place(1, 1)), 0, 0)))
   left = [
     with_times(backup(1, 1), 2, 2),
     with_times(segment(1, 1), 1, 6),
     with_times(segment(3, 0), 0, 1),
-    damaged,
+    bad_copy,
   ]
   promise = Promise { keep: 0s, max_lag: 1h }
   before = Survey.of(as_findings(left + [sound]), promise, minute(4))

@@ -4,9 +4,12 @@ import ./chains
 import ./findings { Finding }
 import ./header { Header, Number, Place }
 import ./history { History }
+import ./planning { Goal }
 import ./tips
 
 pub fn minute(count: Int) -> Moment { Moment.from_seconds(count * 60) }
+
+pub fn at_minute(count: Int) -> Goal { :at(minute(count)) }
 
 pub fn place(branch: Number, number: Number) -> Place { Place { branch, number } }
 
@@ -38,6 +41,17 @@ pub fn backup(branch: Number, number: Number, parent: Place? = none) -> File {
   }
 }
 
+// Branch 1, with its segments from `first` through `last`, and a backup in each of `backups`.
+pub fn trunk(first: Size, last: Size, backups: [Number] = [1, 3]) -> List<File> {
+  archive.indexes(first, last + 1).map(number => segment(1, number))
+    + backups.map(number => backup(1, number))
+}
+
+// `names` has a space between each two.
+pub fn without(files: [File], names: Str) -> List<File> {
+  files.filter(file => not names.words().has(file.name))
+}
+
 pub fn with_times(file: File, from: Int, to: Int) -> File {
   File { ..file, header: Header { ..file.header, from: minute(from), to: minute(to) } }
 }
@@ -46,6 +60,8 @@ pub fn named(name: Str, file: File) -> File { File { ..file, name } }
 
 // Its body has been cut short, to this many bytes.
 pub fn damaged(file: File, size: Size = 0) -> File { File { ..file, flaw: :wrong_size(size) } }
+
+pub fn landing(file: File) -> File { File { ..file, flaw: :unsettled } }
 
 pub fn as_findings(files: [File]) -> List<Finding> { files.map(file => Finding.file(file)) }
 

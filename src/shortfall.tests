@@ -1,5 +1,7 @@
 import ./archive { File }
-import ./samples { backup, history_of, minute, place, segment, segments, with_times }
+import ./samples {
+  at_minute, backup, damaged, history_of, landing, minute, place, segment, segments, with_times,
+}
 
 fn nearest_to(files: [File], count: Int, branch: Int = 1) -> Text {
   nearest = nearest_moments(history_of(files, branch), minute(count))
@@ -23,7 +25,7 @@ test "what the parent did after the branch point isn't near" {
 }
 
 test "the time of a tip that can't be restored may itself be the earlier moment" {
-  tip = File { ..with_times(segment(1, 2), 20, 20), flaw: :wrong_size(0) }
+  tip = damaged(with_times(segment(1, 2), 20, 20))
   expect nearest_to([backup(1, 1), segment(1, 1), tip], 20) == "20 none"
 }
 
@@ -32,41 +34,33 @@ fn missing_for(files: [File], goal: Goal, branch: Int = 1) -> Text {
   runs.map(run => "{run}").join(", ")
 }
 
-fn at(count: Int) -> Goal { :at(minute(count)) }
-fn damaged(file: File) -> File { File { ..file, flaw: :wrong_size(0) } }
-
 test "segments are named from the newest backup to the end of the moment's gap" {
   files = segments(1, [2, 6, 8]) + [backup(1, 1), damaged(segment(1, 3)), damaged(backup(1, 6))]
-  expect missing_for(files, at(14)) == ""
-  expect missing_for(files, at(each(16, 20, 30))) == "segment 1/1"
-  expect missing_for(files, at(each(31, 60, 70))) == "segment 1/1, segments 1/3 to 1/5"
-  expect missing_for(files + [backup(1, 4)], at(31)) == "segment 1/1, segments 1/3 to 1/5"
-  expect missing_for(files + [backup(1, 4)], at(46)) == "segments 1/4 to 1/5"
-  expect missing_for(files + [backup(1, 6)], at(85)) == "segment 1/7"
+  expect missing_for(files, at_minute(14)) == ""
+  expect missing_for(files, at_minute(each(16, 20, 30))) == "segment 1/1"
+  expect missing_for(files, at_minute(each(31, 60, 70))) == "segment 1/1, segments 1/3 to 1/5"
+  expect missing_for(files + [backup(1, 4)], at_minute(31)) == "segment 1/1, segments 1/3 to 1/5"
+  expect missing_for(files + [backup(1, 4)], at_minute(46)) == "segments 1/4 to 1/5"
+  expect missing_for(files + [backup(1, 6)], at_minute(85)) == "segment 1/7"
 }
 
 test "of two backups from the same time, they're named from the one that's further along" {
   backups = [with_times(backup(1, 1), 20, 20), with_times(backup(1, 2), 20, 20)]
-  expect missing_for(backups + [segment(1, 3)], at(35)) == "segment 1/2"
+  expect missing_for(backups + [segment(1, 3)], at_minute(35)) == "segment 1/2"
 }
 
 test "a gap that spans branch points names each segment on its own branch" {
   files =
     segments(1, [1, 4, 5]) + [backup(1, 1), segment(2, 9, place(1, 3)), segment(3, 7, place(2, 5))]
-  expect missing_for(files, at(25), branch: 3)
+  expect missing_for(files, at_minute(25), branch: 3)
     == "segments 1/2 to 1/3, segments 2/4 to 2/5, segment 3/6"
 }
 
 test "none is named past the tip" {
-  files = [
-    backup(1, 1),
-    segment(1, 1),
-    damaged(segment(1, 3)),
-    File { ..segment(1, 5), flaw: :unsettled },
-  ]
-  expect missing_for(files, each(:tip, at(35), at(999))) == "segments 1/2 to 1/3"
-  expect missing_for([backup(1, 1), segment(1, 1), backup(1, 2)], at(each(22, 27))) == ""
-  expect missing_for([backup(1, 1)], at(17)) == "segment 1/1"
+  files = [backup(1, 1), segment(1, 1), damaged(segment(1, 3)), landing(segment(1, 5))]
+  expect missing_for(files, each(:tip, at_minute(35), at_minute(999))) == "segments 1/2 to 1/3"
+  expect missing_for([backup(1, 1), segment(1, 1), backup(1, 2)], at_minute(each(22, 27))) == ""
+  expect missing_for([backup(1, 1)], at_minute(17)) == "segment 1/1"
 }
 
 test "a damaged tip is named even if an earlier segment ends at its time" {

@@ -1,7 +1,7 @@
 // What `--drill` does to each command.
 import server/scenarios { CommandResult, main_host, remove_file }
 import ../archive { File }
-import ../samples { backup, place, segment, segments, short, with_times }
+import ../samples { place, segment, short, trunk, with_times }
 import ./machine {
   after_failover, expect_plan_refused, howfar_at_once, land, listing, news_after, saved_map,
   start_watching, with_archive,
@@ -9,9 +9,7 @@ import ./machine {
 
 // The database runs on branch 1. Branch 2 is a drill that began after segment 1/2.
 fn rehearsed() -> List<File> {
-  segments(1, [1, 2, 3, 4, 5, 6, 7, 8, 9]) + [
-    backup(1, 1),
-    backup(1, 5),
+  trunk(1, 9, backups: [1, 5]) + [
     with_times(segment(2, 3, place(1, 2)), 30, 35),
     with_times(segment(2, 4, place(1, 2)), 35, 40),
   ]

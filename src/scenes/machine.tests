@@ -6,7 +6,7 @@ import server/scenarios {
 }
 import ../archive { File }
 import ../main
-import ../samples { backup, contents, place, segments, short }
+import ../samples { contents, place, segments, short, trunk }
 
 // The age of an archive whose database has stopped, so that periods count back from its last file.
 pub const a_year = 24h * 365
@@ -31,9 +31,7 @@ pub fn as_other_program(action: fn() fails io.Error) {
 }
 
 // Branch 2 began after segment 1/3.
-pub fn after_failover() -> List<File> {
-  segments(1, [0, 1, 2, 3, 4]) + segments(2, [4, 5], place(1, 3)) + [backup(1, 1), backup(1, 3)]
-}
+pub fn after_failover() -> List<File> { trunk(0, 4) + segments(2, [4, 5], place(1, 3)) }
 
 pub fn command_line(command: Str, keep: Str = "20m") -> Text {
   "{command} top --database shop --keep {keep}"

@@ -5,7 +5,7 @@ import server/scenarios {
   CommandResult, HostProcess, main_host, remove_file, start_command, write_file,
 }
 import ../archive { File }
-import ../samples { backup, damaged, named, place, segment, segments, with_times }
+import ../samples { backup, damaged, named, place, segment, segments, trunk, with_times }
 import ./machine {
   a_year, as_other_program, command_line, expect_plan_refused, howfar, land, listing, run_plan,
   with_archive,
@@ -129,7 +129,7 @@ test "a plan doesn't settle for less than a damaged tip" with scenarios {
 }
 
 test "a plan uses neither of two segments that contradict each other" with scenarios {
-  files = segments(1, [1, 2, 3, 4, 5, 6, 7, 8]) + [backup(1, 1), backup(1, 4)]
+  files = trunk(1, 8, backups: [1, 4])
   with_archive(files, age: a_year, () => {
     land(named("other/s1-6", with_times(segment(1, 6), 60, 69)))
     expect no_plan("--to tip", keep: "30m").ends_with("\nmissing: segment 1/6\n")

@@ -1,7 +1,7 @@
 // What `report` prints, and how it exits.
 import server/scenarios { CommandResult, main_host, remove_file, run_command, write_file }
 import ../archive { File }
-import ../samples { contents, place, segment, with_times }
+import ../samples { contents, damaged, named, place, segment, with_times }
 import ./machine { after_failover, howfar, land, report_without_time, with_archive }
 
 test "a report has the verdict, each branch's chain, the map and the unneeded files"
@@ -25,8 +25,8 @@ test "a report has the verdict, each branch's chain, the map and the unneeded fi
 
 test "a report names the missing segment, and each file that doesn't count" with scenarios {
   with_archive(after_failover(), () => {
-    write_file("top/s2-4", contents(segment(2, 4, place(1, 3))).replace("body", "b"))
-    land(File { ..with_times(segment(1, 1), 10, 19), name: "rival" })
+    land(damaged(segment(2, 4, place(1, 3)), size: 1))
+    land(named("rival", with_times(segment(1, 1), 10, 19)))
     write_file("top/other", contents(segment(1, 9)).replace("shop", "blog"))
     write_file("top/x\npromise: kept", "hello")
     expect report_without_time() == """

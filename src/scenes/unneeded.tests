@@ -1,7 +1,7 @@
 // What `unneeded` lists, and when it refuses.
 import server/scenarios { CommandResult, main_host, remove_file, run_command, write_file }
 import ../archive { File }
-import ../samples { backup, contents, damaged, named, place, segment, segments, with_times }
+import ../samples { backup, contents, damaged, named, place, segment, segments, trunk, with_times }
 import ./machine {
   a_year, after_failover, howfar, howfar_at_once, land, lines_about, listing, report_without_time,
   with_archive,
@@ -36,9 +36,7 @@ test "nothing is unneeded while a file can't be read" with scenarios {
 }
 
 // With a period of 30 minutes, the second backup is the one to keep.
-fn eight_segments() -> List<File> {
-  segments(1, [1, 2, 3, 4, 5, 6, 7, 8]) + [backup(1, 1), backup(1, 4)]
-}
+fn eight_segments() -> List<File> { trunk(1, 8, backups: [1, 4]) }
 
 test "each copy of the backup that the period needs stays" with scenarios {
   with_archive(eight_segments() + [named("spare/b1-4", backup(1, 4))], age: a_year, () => {
@@ -67,7 +65,7 @@ test "an old copy with a newline in its name stops the whole listing" with scena
 }
 
 test "cleaning keeps more while a branch point is missing" with scenarios {
-  first = segments(1, [1, 2, 3, 4]) + [backup(1, 1), backup(1, 3)]
+  first = trunk(1, 4)
   second = [backup(2, 5, place(1, 4)), segment(2, 5, place(1, 4))]
   third = segments(3, [7, 8, 9, 10], place(2, 6)) + [backup(3, 10, place(2, 6))]
   with_archive(first + second + third, age: a_year, () => {
