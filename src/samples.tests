@@ -4,8 +4,13 @@ import ./chains
 import ./findings { Finding }
 import ./header { Header, Number, Place }
 import ./history { History }
+import ./news
 import ./planning { Goal }
+import ./survey { Survey }
 import ./tips
+
+// Generated values of this often collide.
+pub type Small = Int where 0 <= it <= 4
 
 pub fn minute(count: Int) -> Moment { Moment.from_seconds(count * 60) }
 
@@ -73,6 +78,14 @@ pub fn history_of(files: [File], branch: Int) -> History {
 
 pub fn names_of(stored: Archive, indexes: [Size]) -> Text {
   indexes.map(index => stored.files[index].name).join(" ")
+}
+
+pub fn expect_no_alarm(before: Survey, after: Survey) {
+  update = news.between(before, after)
+  expect not update.lines.any(line => line.starts_with("lost"))
+
+  // A gap that's already there is named again if its bounds change.
+  expect not update.is_bad or not before.missing.is_empty()
 }
 
 // The file as it would be on disk, for the database "shop".
