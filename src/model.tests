@@ -167,7 +167,7 @@ fn expect_cleaning_allows_for_repairs(database: Database, keep: Keep) {
 }
 
 // Generated histories seldom have several mishaps next to each other.
-test "that holds for each mix of mishaps around one failover" {
+test "cleaning allows for lost segments in each mix of mishaps around one failover" {
   database = database_after([
     :write_with_backup(each(:stored, :lost), each(:stored, :lost)),
     :write_with_backup(each(:stored, :lost, :cut_short), each(:stored, :lost)),
@@ -316,7 +316,7 @@ test "cleaning costs nothing that filling the gaps brings back, whatever other p
   expect_repairs_despite(leftovers.first_items(4), database, keep)
 }
 
-test "that holds for each mix of gaps around two failovers, and each leftover of a promotion" {
+test "cleaning allows for each mix of gaps around two failovers, whatever a promotion left" {
   database = database_after([
     :write_with_backup(:stored, :stored),
     :write_with_backup(:stored, each(:stored, :lost)),
@@ -441,7 +441,7 @@ test "the verdict and cleaning are as without the drills, but for their chains i
   expect_drills_change_nothing(database, drills, keep)
 }
 
-test "that holds for each mix of mishaps in a drill that comes before a real failover" {
+test "a drill before a real failover keeps only its own chain, in each mix of mishaps" {
   database = database_after([
     :write_with_backup(:stored, each(:stored, :lost)),
     :write(:stored),

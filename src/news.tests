@@ -39,7 +39,7 @@ test "a removed tip or backup is named, though it leaves no gap" {
   )
 }
 
-test "so is a segment that a shorter one has replaced" {
+test "a segment that a shorter one has replaced is named" {
   (is_bad, text) =
     news_of(trunk(1, 5), without(trunk(1, 5), "s1-5") + [with_times(segment(1, 5), 50, 52)])
   expect is_bad
@@ -55,7 +55,7 @@ test "cleaning isn't a loss, even up to the period's first moment" {
     )
 }
 
-test "nor is cleaning that a newer segment has made safe" {
+test "cleaning that a newer segment has made safe isn't a loss" {
   cleaned = without(trunk(1, 5), "b1-1 s1-1 s1-2")
   (is_bad, text) = news_of(without(trunk(1, 5), "s1-5"), cleaned)
   expect not is_bad and text.starts_with("expired: branch 1, 00:15 to 00:35; gained: ")

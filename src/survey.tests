@@ -37,7 +37,7 @@ test "a stalled archive or a wrong clock doesn't make more files unneeded" {
   expect survey_at(0, trunk(0, 5)).unneeded_text() == ""
 }
 
-test "nor does a file that's dated in the future" {
+test "a file that's dated in the future doesn't make more files unneeded" {
   files = trunk(0, 5) + [backup(9, 900_000)]
   expect survey_at(each(60, 1_000), files).unneeded_text() == "s1-0 b1-1 s1-1 s1-2"
 }

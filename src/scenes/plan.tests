@@ -201,7 +201,7 @@ test "a plan warns of a file that may be a failover's" with scenarios {
   })
 }
 
-test "the warning is given if there's no plan, too" with scenarios {
+test "a file that was passed over is named even if there's no plan" with scenarios {
   with_archive(one_branch(), age: a_year, () => {
     write_file("top/s1-3", "")
     expect no_plan("--to tip --branch 1")

@@ -95,7 +95,7 @@ test "what lies behind a gap stays, though another promotion took the same numbe
   })
 }
 
-test "so it does if the other promotion's segment is whole" with scenarios {
+test "what lies behind a gap stays, though another promotion left a whole segment" with scenarios {
   with_archive(behind_gap() + [leftover()], age: a_year, () => {
     expect howfar_at_once("unneeded") == CommandResult { stdout: listing("s2-3") }
     expect lines_about("missing", howfar_at_once("report").stdout) == "missing: segment 2/8"
