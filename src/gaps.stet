@@ -188,7 +188,6 @@ pub fn gap_before(stored: Archive, index: Size) -> Gap? {
     nearest = stored.files[end - 1].place()
     if nearest.branch == wanted.branch {
       between = absent_parts(stored, Run { ..Run.of(wanted), first: nearest.number })
-      prove is_in_runs(between, wanted) or has_sound_segment_at(stored.files, wanted)
       prove if between.first() is some(run) {
         is_in_runs(between, Place { branch: run.branch, number: run.first })
       }

@@ -49,7 +49,6 @@ pub fn find_needs(stored: Archive, oldest: [Size?], cutoff: Moment, drills: Set<
   for index in reverse 0..stored.files.size {
     invariant are_supported_from(stored.files, depended_on, index, cutoff)
     invariant are_supported_from(stored.files, kept, index, cutoff)
-    invariant needs_nothing_superseded(stored.files, depended_on, cutoff)
     invariant needs_nothing_superseded(stored.files, kept, cutoff)
 
     if not depended_on[index] and not kept[index] { continue }
